@@ -1,0 +1,16 @@
+// The tables.
+import server/db
+
+pub type Migrations {}
+
+// At startup the server runs any of these that it hasn't run before. To change a table, add a step
+// at the end, and never edit one that has been released.
+pub Migrations is db.Schema {
+  steps = [
+    db.app_id("09460488e56860f0"),
+    db.step(
+      "create_machine",
+      "create table machine (id bigserial primary key, name text not null unique)",
+    ),
+  ]
+}

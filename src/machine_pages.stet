@@ -1,0 +1,16 @@
+// The pages and forms for the lab's machines.
+import markup
+import server/db { Tx }
+import server/http { Anyone, Response }
+import server/verbs { Verbs }
+import ./fleet
+import ./layout { Paging }
+
+pub fn add_routes(edit router: http.Router<Text>) { router.query("GET /", show_fleet) }
+
+fn show_fleet(_: Anyone, edit tx: Tx, paging: Paging) -> Response {
+  machines = fleet.list(edit tx, paging.page())
+  var rows = List<Html>()
+  for machine in machines.items { rows.push("<tr><td>{machine.name}</td></tr>") }
+  layout.show("Machines", layout.paged_table(["Machine"], rows, machines.next, "No machines yet."))
+}
