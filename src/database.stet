@@ -1,5 +1,8 @@
 // The tables.
 import server/db
+import server/idempotency_sql
+import server/members_sql
+import server/session_sql
 
 pub type Migrations {}
 
@@ -8,6 +11,9 @@ pub type Migrations {}
 pub Migrations is db.Schema {
   steps = [
     db.app_id("09460488e56860f0"),
+    members_sql.create_table,
+    session_sql.create_table,
+    idempotency_sql.create_table,
     db.step(
       "create_machine",
       "create table machine (id bigserial primary key, name text not null unique)",

@@ -1,6 +1,7 @@
 // What all of the pages have in common.
+import error
 import markup
-import server/http { Response }
+import server/http { Request, Response }
 import server/owned
 import server/page
 
@@ -9,15 +10,50 @@ const style: Html = embed "style.html"
 // Reads a list's `after` and `limit` from the query string.
 pub type Paging = owned.Wanted<100>
 
+// A page for a technician who has signed in.
 pub fn show(title: Str, content: Html) -> Response {
-  page.html(200, """
+  frame(
+    200,
+    title,
+    "<form method='post' action='/logout'><button>Sign out</button></form>",
+    content,
+  )
+}
+
+pub fn show_to_anyone(status: u16, title: Str, content: Html) -> Response {
+  frame(status, title, "", content)
+}
+
+// Sends someone who isn't signed in to the form for that, and otherwise says what went wrong.
+pub fn show_error(_: Request, failure: error.Error) -> Response {
+  if http.refusal_of(failure) is some(:not_signed_in) { return http.redirect("/login") }
+  show_to_anyone(
+    failure.status,
+    "That didn't work",
+    """
+      <p class="warning">{explanation(failure)}</p>
+      <p>Go back to try again.</p>
+      """,
+  )
+}
+
+// The library's failures about accounts have only a code.
+fn explanation(failure: error.Error) -> Text {
+  match failure.server_kind() {
+    :bad_password => "Wrong name or password."
+    else => failure.public_message()
+  }
+}
+
+fn frame(status: u16, title: Str, menu: Html, content: Html) -> Response {
+  page.html(status, """
     <!doctype html>
     <html lang="en">
     <meta charset="utf-8">
     <meta name="viewport" content="width=device-width, initial-scale=1">
     <title>{title}</title>
     {style}
-    <nav><a href="/">Fleet Boot Order Manager</a></nav>
+    <nav><a href="/">Fleet Boot Order Manager</a>{menu}</nav>
     <main><h1>{title}</h1>{content}</main>
     </html>
     """)

@@ -12,4 +12,5 @@
   label input, label textarea { display: block; box-sizing: border-box; width: min(100%, 26rem) }
   input, textarea, button { padding: .3rem .6rem; font: inherit }
   small { color: #566070 }
+  .warning { padding: .5rem .8rem; border-left: 4px solid #b45309; background: #fef3c7 }
 </style>
