@@ -47,9 +47,11 @@ pub fn Policy.boot_order(self, first: Device?, present: [Device]) -> List<Device
     invariant every device in order {
       first == some(device) or is_called_for(@entries[..at], device, present)
     }
+
     invariant every device: Device {
       if is_called_for(@entries[..at], device, present) { order.has(device) }
     }
+
     invariant is_in_policy_order(order, @entries, first, present)
 
     if entry.choose(present) is some(device) and not order.has(device) { order.push(device) }
