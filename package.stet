@@ -6,5 +6,4 @@ limits src/main.stet
   may connect to $DATABASE_URL
 
   // One file has every statement about machines.
-  only src/fleet may use server/tables
-  nobody may use db.unchecked
+  only src/fleet may use server/tables, db.unchecked

@@ -1,5 +1,6 @@
 // The tables.
 import server/db
+import server/db_group
 import server/idempotency_sql
 import server/members_sql
 import server/session_sql
@@ -14,9 +15,10 @@ pub Migrations is db.Schema {
     members_sql.create_table,
     session_sql.create_table,
     idempotency_sql.create_table,
+    db_group.create_table,
     db.step(
       "create_machine",
-      "create table machine (id bigserial primary key, name text not null unique)",
+      "create table machine (id bigserial primary key, name text not null unique, policy jsonb not null)",
     ),
   ]
 }

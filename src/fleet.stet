@@ -1,13 +1,60 @@
-// Every statement about the lab's machines.
+// Every statement about the lab's machines. Each function takes the caller whom it's for, so a
+// route can't reach it without having admitted one.
+import error
+import json
 import sql { Row }
 import server/db { Page, PageRequest, Tx }
+import server/db_group
 import server/tables
+import ./access { Technician }
+import ./plan { Plan }
+import ./policy { Policy }
 
 type Machines {}
 Machines is tables.Shared { name = "machine" }
 
-pub data Overview is Row { id: Int, name: Text }
+pub type MachineName = Text
+  where is_machine_name(it),
+    "must be 1 to 64 lower-case letters, digits or the characters . _ -, and begin with a letter or a digit"
 
-pub fn list(edit tx: Tx, wanted: PageRequest) -> Page<Overview> {
-  tx.page<Overview>(Machines.rows(), "name", wanted)
+fn is_machine_name(name: Str) -> Bool {
+  first = name.bytes.first() else return false
+  name.size <= 64
+    and first is 'a'..='z' | '0'..='9'
+    and name.bytes.all(byte => byte is 'a'..='z' | '0'..='9' | '.' | '_' | '-')
+}
+
+pub data Machine is Row { id: Int, name: Text, policy: json.AsText<Policy> }
+
+pub fn list(edit tx: Tx, _: Technician, wanted: PageRequest) -> Page<Machine> {
+  tx.page<Machine>(Machines.rows(), "name", wanted)
+}
+
+// Fails with 404 if there's no such machine.
+pub fn find(edit tx: Tx, _: Technician, name: MachineName) -> Machine {
+  tx.one<Machine>("select * from {Machines.rows()} where name = {name}")
+    else fail error.not_found("No machine has that name.")
+}
+
+pub fn add(edit tx: Tx, _: Technician, name: MachineName, take policy: Policy) {
+  _ = tx.execute_one<Int>("""
+    insert into {Machines.rows()} (name, policy) values ({name}, {json.AsText(policy)})
+    on conflict (name) do nothing returning id
+    """)
+    else fail error.conflict("A machine already has that name.")
+}
+
+pub fn set_policy(edit tx: Tx, technician: Technician, name: MachineName, policy: Policy) {
+  machine = find(edit tx, technician, name)
+  change_plan(edit tx, machine.id, plan => plan.set_policy(policy))
+}
+
+// The machine's Plan stays locked until the transaction ends.
+fn change_plan<T: Owned>(
+  edit tx: Tx,
+  machine_id: Int,
+  change: pure fn(edit Plan) -> T fails error.Error,
+) -> T {
+  key = db_group.key(["{machine_id}"])
+  db_group.update(edit tx, key, Plan.unloaded(), Plan.tables, _ => true, change).0
 }

@@ -28,3 +28,18 @@ pub fn signed_in(name: Str) -> TestClient { as_user(name).with_login(try_login(n
 pub fn redirects_to(reply: Reply, path: Str) -> Bool {
   reply.status() == 303 and reply.header("location") == path
 }
+
+pub fn add_machine(technician: TestClient, name: Str, entries: Str) {
+  reply =
+    submit(technician, "/machines", [("name", name), ("entries", entries), ("fallback", "shell")])
+  expect redirects_to(reply, "/machines/{name}")
+}
+
+pub fn set_policy(
+  technician: TestClient,
+  name: Str,
+  entries: Str,
+  fallback: Str = "shell",
+) -> Reply {
+  submit(technician, "/machines/{name}/policy", [("entries", entries), ("fallback", fallback)])
+}

@@ -1,17 +1,72 @@
-// The pages and forms for the lab's machines.
+// The pages that show the lab's machines.
 import markup
 import server/db { Tx }
 import server/http { Response }
 import server/verbs { Verbs }
 import ./access { Technician }
-import ./fleet
+import ./fleet { Machine, MachineName }
 import ./layout { Paging }
+import ./policy { Policy }
+import ./policy_text
 
-pub fn add_routes(edit router: http.Router<Text>) { router.query("GET /", show_fleet) }
+pub fn add_routes(edit router: http.Router<Text>) {
+  router.query("GET /", show_fleet)
+  router.query("GET /machines/:name", show_machine)
+}
 
-fn show_fleet(_: Technician, edit tx: Tx, paging: Paging) -> Response {
-  machines = fleet.list(edit tx, paging.page())
-  var rows = List<Html>()
-  for machine in machines.items { rows.push("<tr><td>{machine.name}</td></tr>") }
-  layout.show("Machines", layout.paged_table(["Machine"], rows, machines.next, "No machines yet."))
+fn show_fleet(technician: Technician, edit tx: Tx, paging: Paging) -> Response {
+  machines = fleet.list(edit tx, technician, paging.page())
+  headings: [Str] = ["Machine", "Policy"]
+  rows = machines.items.map(fleet_row)
+  layout.show(
+    "Machines",
+    """
+      {layout.paged_table(headings, rows, machines.next, "No machines yet.")}
+      <h2>Add a machine</h2>
+      <form method="post" action="/machines">
+        <label>Name <input name="name" placeholder="rack4-07" required></label>
+        {policy_fields("", "")}
+        <button>Add</button>
+      </form>
+      """,
+  )
+}
+
+fn fleet_row(machine: Machine) -> Html {
+  """
+    <tr>
+      <td><a href="/machines/{machine.name}">{machine.name}</a></td>
+      <td>{policy_summary(machine.policy.value)}</td>
+    </tr>
+    """
+}
+
+fn policy_summary(policy: Policy) -> Html {
+  entries = policy.entries.map(policy_text.format_entry).join(", ")
+  "{entries} <small>(fallback: {policy.fallback})</small>"
+}
+
+fn show_machine(technician: Technician, edit tx: Tx, name: MachineName) -> Response {
+  machine = fleet.find(edit tx, technician, name)
+  layout.show(machine.name, policy_section(machine))
+}
+
+fn policy_section(machine: Machine) -> Html {
+  policy = machine.policy.value
+  """
+    <h2>Policy</h2>
+    <form method="post" action="/machines/{machine.name}/policy">
+      {policy_fields(policy_text.format(policy.entries), policy.fallback)}
+      <button>Save policy</button>
+    </form>
+    """
+}
+
+fn policy_fields(entries: Str, fallback: Str) -> Html {
+  """
+    <label>Devices, in order <small>One on each line, as in “network” or “usb else disk”</small>
+      <textarea name="entries" rows="4">{entries}</textarea></label>
+    <label>Fallback <small>The answer when none of those is present</small>
+      <input name="fallback" value="{fallback}" required></label>
+    """
 }

@@ -13,12 +13,15 @@ import server/session_sql
 import ./access
 import ./database
 import ./layout
+import ./machine_forms
 import ./machine_pages
 import ./sessions
 
 fn add_routes(edit router: http.Router<Text>) {
+  router.ignore_idempotency_keys()
   sessions.add_routes(edit router)
   machine_pages.add_routes(edit router)
+  machine_forms.add_routes(edit router)
   router.health("/healthz", () => true)
 }
 

@@ -1,4 +1,5 @@
 // A machine's boot policy, and the order that it gives.
+import json { Json }
 
 // Names are compared exactly, so capitals are refused. Otherwise a machine that reported "USB"
 // would silently skip its policy's "usb".
@@ -15,6 +16,7 @@ pub data Entry { device: Device, fallback: Device? = none }
 
 // `fallback` is the machine's declared fallback, for when no listed device is present.
 pub data Policy { entries: List<Entry>, fallback: Device }
+pub Policy is Json { is_saved = true }
 
 // Returns the devices to try, first to last. `first` is an override's device.
 pub fn Policy.boot_order(self, first: Device?, present: [Device]) -> List<Device> {
