@@ -7,3 +7,4 @@ limits src/main.stet
 
   // One file has every statement about machines.
   only src/fleet may use server/tables, db.unchecked
+  only src/machine_keys may use api_keys_sql.device_key_rights, api_keys_sql.revoke_device_keys

@@ -1,5 +1,7 @@
-// Who is calling. A handler's first parameter is one of these types, so it can't forget the check.
+// Who is calling. It's a technician with a session, or a machine with its key.
+import server/api_keys_sql
 import server/auth
+import server/db { Tx }
 import server/http
 import server/members
 import server/members_sql
@@ -14,6 +16,20 @@ pub const admin_role = 1
 // Anyone with an account. They all share the whole fleet.
 pub type Technician = http.SignedIn<Text>
 
+// The machine whose key came with the request. Only `own_machine` can make one.
+pub type OwnMachine { pub readonly id: Int }
+
+// Fails with 401 unless the caller sent a machine's key. Replacing that key then waits for `tx`.
+pub fn own_machine(edit tx: Tx, caller: http.SignedIn<Text>) -> OwnMachine {
+  device_id = api_keys_sql.lock_device(edit tx, caller)
+  OwnMachine { id: device_id.to_int() else panic("a key's device is a machine's id") }
+}
+
+// A key only works on routes that list the caller kind "device", and a session only on the others.
 pub fn sign_in(request: http.SignInRequest) -> auth.SignIn<Text> {
+  if request.bearer() is not none {
+    return api_keys_sql.by_api_key(request.bearer(), members_sql.account_of)
+  }
+
   members_sql.identify_caller(request, accounts)
 }

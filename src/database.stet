@@ -1,4 +1,5 @@
 // The tables.
+import server/api_keys_sql
 import server/db
 import server/db_group
 import server/idempotency_sql
@@ -19,6 +20,30 @@ pub Migrations is db.Schema {
     db.step(
       "create_machine",
       "create table machine (id bigserial primary key, name text not null unique, policy jsonb not null)",
+    ),
+    api_keys_sql.create_table,
+    db.step(
+      "create_boot",
+      """
+        create table boot (
+          id bigserial primary key,
+          machine_id bigint not null references machine,
+          asked_at timestamptz not null default now(),
+          present text[] not null,
+          boot_order text[] not null);
+        create index boot_by_machine on boot (machine_id, id)
+        """,
+    ),
+    db.step(
+      "create_pending_override",
+      """
+        create table pending_override (
+          machine_id bigint primary key references machine,
+          id bigserial not null,
+          device text not null,
+          set_by text not null references st_member,
+          set_at timestamptz not null default now())
+        """,
     ),
   ]
 }

@@ -5,13 +5,17 @@ import json
 import sql { Row }
 import server/db { Page, PageRequest, Tx }
 import server/db_group
+import server/row
 import server/tables
-import ./access { Technician }
+import ./access { OwnMachine, Technician }
 import ./plan { Plan }
-import ./policy { Policy }
+import ./policy { Device, Policy }
 
 type Machines {}
 Machines is tables.Shared { name = "machine" }
+
+type Boots {}
+Boots is tables.Shared { name = "boot" }
 
 pub type MachineName = Text
   where is_machine_name(it),
@@ -47,6 +51,16 @@ pub fn add(edit tx: Tx, _: Technician, name: MachineName, take policy: Policy) {
 pub fn set_policy(edit tx: Tx, technician: Technician, name: MachineName, policy: Policy) {
   machine = find(edit tx, technician, name)
   change_plan(edit tx, machine.id, plan => plan.set_policy(policy))
+}
+
+// Records a boot, and returns its id and its order.
+pub fn start_boot(edit tx: Tx, machine: OwnMachine, present: [Device]) -> (Int, List<Device>) {
+  order = change_plan(edit tx, machine.id, plan => plan.policy().boot_order(none, present))
+  id = row.required(tx.execute_one<Int>("""
+    insert into {Boots.rows()} (machine_id, present, boot_order)
+    values ({machine.id}, {present}::text[], {order}::text[]) returning id
+    """))
+  (id, order)
 }
 
 // The machine's Plan stays locked until the transaction ends.

@@ -1,5 +1,6 @@
 // Helpers for the tests that run the real server beside an empty database, on a simulated network
 // and clock.
+import json
 import server/db { Schema }
 import server/scenarios { Reply, TestClient, anonymous, as_user }
 import server/test_db
@@ -42,4 +43,35 @@ pub fn set_policy(
   fallback: Str = "shell",
 ) -> Reply {
   submit(technician, "/machines/{name}/policy", [("entries", entries), ("fallback", fallback)])
+}
+
+pub fn new_key(technician: TestClient, name: Str) -> Text {
+  page = submit(technician, "/machines/{name}/key", [("password", password)])
+  between(page.body, `<output id="key">`, "</output>")
+}
+
+pub fn between(text: Str, before: Str, after: Str) -> Text {
+  rest = text.cut_text(before).1 else panic("the text has no {before}")
+  rest.cut_text(after).0
+}
+
+pub fn with_key(key: Str) -> TestClient {
+  as_user("machine").with_header("authorization", "Bearer {key}")
+}
+
+// Adds a machine whose declared fallback is "shell", and returns a client that has its key.
+pub fn enroll(technician: TestClient, name: Str, entries: Str) -> TestClient {
+  add_machine(technician, name, entries)
+  with_key(new_key(technician, name))
+}
+
+// `present` has spaces between the devices.
+pub fn boot(machine: TestClient, present: Str) -> Reply {
+  devices: List<Text> = present.words().map(word => "{word}")
+  machine.post("/boots", json.object().put("present", devices).finish())
+}
+
+pub fn order_of(reply: Reply) -> Text {
+  expect reply.status() == 201
+  List.filled_by(reply.int_at("order.size"), at => reply.text_at("order.{at}")).join(" ")
 }

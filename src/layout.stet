@@ -1,7 +1,7 @@
 // What all of the pages have in common.
 import error
 import markup
-import server/http { Request, Response }
+import server/http { Response }
 import server/owned
 import server/page
 
@@ -25,7 +25,7 @@ pub fn show_to_anyone(status: u16, title: Str, content: Html) -> Response {
 }
 
 // Sends someone who isn't signed in to the form for that, and otherwise says what went wrong.
-pub fn show_error(_: Request, failure: error.Error) -> Response {
+pub fn show_error(failure: error.Error) -> Response {
   if http.refusal_of(failure) is some(:not_signed_in) { return http.redirect("/login") }
   show_to_anyone(
     failure.status,

@@ -48,7 +48,7 @@ fn policy_summary(policy: Policy) -> Html {
 
 fn show_machine(technician: Technician, edit tx: Tx, name: MachineName) -> Response {
   machine = fleet.find(edit tx, technician, name)
-  layout.show(machine.name, policy_section(machine))
+  layout.show(machine.name, "{policy_section(machine)}{key_section(machine)}")
 }
 
 fn policy_section(machine: Machine) -> Html {
@@ -68,5 +68,16 @@ fn policy_fields(entries: Str, fallback: Str) -> Html {
       <textarea name="entries" rows="4">{entries}</textarea></label>
     <label>Fallback <small>The answer when none of those is present</small>
       <input name="fallback" value="{fallback}" required></label>
+    """
+}
+
+fn key_section(machine: Machine) -> Html {
+  """
+    <h2>Key</h2>
+    <p>The machine needs a key to ask for its boot order. A new one replaces any that it has.</p>
+    <form method="post" action="/machines/{machine.name}/key">
+      <label>Your password <input name="password" type="password" required></label>
+      <button>Make a new key</button>
+    </form>
     """
 }

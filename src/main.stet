@@ -2,6 +2,7 @@
 // the rules that must always hold.
 
 import cores
+import error
 import settings
 import system
 import server/config
@@ -11,9 +12,11 @@ import server/members
 import server/session
 import server/session_sql
 import ./access
+import ./boot_api
 import ./database
 import ./layout
 import ./machine_forms
+import ./machine_keys
 import ./machine_pages
 import ./sessions
 
@@ -22,7 +25,17 @@ fn add_routes(edit router: http.Router<Text>) {
   sessions.add_routes(edit router)
   machine_pages.add_routes(edit router)
   machine_forms.add_routes(edit router)
+  machine_keys.add_routes(edit router)
+  boot_api.add_routes(edit router)
   router.health("/healthz", () => true)
+}
+
+fn error_response(request: http.Request, failure: error.Error) -> http.Response {
+  if boot_api.has_path(request.path) {
+    http.coded_errors(request, failure)
+  } else {
+    layout.show_error(failure)
+  }
 }
 
 // HOSTS lists the names that the server answers to, and DATABASE_URL names the database.
@@ -30,7 +43,7 @@ fn main() {
   system.private_file_modes()
   host = settings.host("HOST") else "127.0.0.1"
   port = settings.port("PORT") else 8080
-  http_config = http.Config { max_body: 65_536, staff_role: access.admin_role }
+  http_config = http.Config { max_body: 131_072, staff_role: access.admin_role }
 
   // Check the settings first, since a migration can't be undone.
   http_config.validate(host)
@@ -43,7 +56,7 @@ fn main() {
 
   cores.each(config.core_count(port), _ => {
     with Db = opened, session.Sessions = session_sql.in_db() {
-      http.serve(host, port, http_config, access.sign_in, layout.show_error, add_routes)
+      http.serve(host, port, http_config, access.sign_in, error_response, add_routes)
     }
   })
 }
