@@ -6,5 +6,5 @@ limits src/main.stet
   may connect to $DATABASE_URL
 
   // One file has every statement about machines.
-  only src/fleet may use server/tables, db.unchecked
+  only src/fleet may use server/tables, db.unchecked, members_sql.member_names
   only src/machine_keys may use api_keys_sql.device_key_rights, api_keys_sql.revoke_device_keys

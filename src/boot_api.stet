@@ -18,10 +18,16 @@ pub fn has_path(path: Str) -> Bool { path == "/boots" or path.starts_with("/boot
 type Present = List<Device> where it.size <= 1_000, "can have at most 1,000 devices"
 
 data BootRequest is Json { present: Present }
-data BootReply is Json { id: Int, order: List<Device> }
+data BootReply { id: Int, order: List<Device>, override: HandedOut? }
+BootReply is Json { writes_null = true }
+
+// `applied` is false if the device wasn't present, and so isn't at the head of the order.
+data HandedOut { device: Device, applied: Bool }
 
 fn start_boot(caller: SignedIn<Text>, edit tx: Tx, request: BootRequest) -> Created<BootReply> {
   machine = access.own_machine(edit tx, caller)
-  (id, order) = fleet.start_boot(edit tx, machine, request.present)
-  Created(BootReply { id, order })
+  (id, answer) = fleet.start_boot(edit tx, machine, request.present)
+  override =
+    answer.override.map(taken => HandedOut { device: taken.device, applied: answer.is_applied })
+  Created(BootReply { id, order: answer.order, override })
 }

@@ -1,5 +1,5 @@
 import server/scenarios { anonymous }
-import ./lab { boot, enroll, order_of, signed_in, with_server }
+import ./lab { boot, enroll, has_pending, order_of, set_override, signed_in, submit, with_server }
 
 with scenarios
 
@@ -27,5 +27,65 @@ test "a machine is refused in JSON" {
     expect machine.post("/boots", "\{}").text_at("field") == "present"
     expect boot(machine, "disk ".repeat(1_001)).status() == 400
     expect machine.get("/boots").status() == 405
+  })
+}
+
+test "an override is shown until its machine's next boot, which alone gets it" {
+  with_server(() => {
+    admin = signed_in("admin")
+    (machine, other) = (enroll(admin, "rack-1", "disk"), enroll(admin, "rack-2", "disk"))
+    _ = set_override(admin, "rack-1", "installer")
+    expect admin.get("/").body.contains("<b>installer</b> <small>set by admin, 2027-03-01 09:00:")
+
+    // Neither another machine, a refused request nor a new policy disturbs it.
+    expect order_of(boot(other, "disk installer")) == "disk"
+    expect boot(machine, "USB").status() == 400
+    _ = lab.set_policy(admin, "rack-1", "network\ndisk")
+    expect has_pending(admin, "rack-1") and not has_pending(admin, "rack-2")
+
+    first = boot(machine, "disk installer")
+    expect order_of(first) == "installer disk"
+    expect first.json_at("override") == `{"device":"installer","applied":true}`
+    expect not has_pending(admin, "rack-1")
+
+    second = boot(machine, "disk installer")
+    expect order_of(second) == "disk" and second.json_at("override") == "null"
+  })
+}
+
+test "an override whose device is absent is handed out as not applied" {
+  with_server(() => {
+    admin = signed_in("admin")
+    machine = enroll(admin, "rack-1", "disk")
+    _ = set_override(admin, "rack-1", "usb")
+    first = boot(machine, "disk")
+    expect order_of(first) == "disk"
+    expect first.json_at("override") == `{"device":"usb","applied":false}`
+    expect order_of(boot(machine, "disk usb")) == "disk"
+  })
+}
+
+test "repeating an idempotency key doesn't repeat an override" {
+  with_server(() => {
+    admin = signed_in("admin")
+    machine = enroll(admin, "rack-1", "disk").with_header("idempotency-key", "same")
+    _ = set_override(admin, "rack-1", "usb")
+    expect order_of(boot(machine, "disk usb")) == "usb disk"
+    expect order_of(boot(machine, "disk usb")) == "disk"
+  })
+}
+
+test "a canceled override isn't handed out, and a stale page can't cancel the next" {
+  with_server(() => {
+    admin = signed_in("admin")
+    machine = enroll(admin, "rack-1", "disk")
+    cancel = set_override(admin, "rack-1", "usb")
+    expect lab.try_override(admin, "rack-1", "dvd").status() == 409
+    expect submit(admin, cancel).status() == 303
+    expect order_of(boot(machine, "disk dvd usb")) == "disk"
+
+    _ = set_override(admin, "rack-1", "dvd")
+    expect submit(admin, cancel).status() == 409
+    expect order_of(boot(machine, "disk dvd usb")) == "dvd disk"
   })
 }

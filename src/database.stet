@@ -45,5 +45,16 @@ pub Migrations is db.Schema {
           set_at timestamptz not null default now())
         """,
     ),
+    // Whatever the code does, the unique key refuses to record one override at two boots.
+    db.step(
+      "add_boot_override",
+      """
+        alter table boot
+          add column override_id bigint constraint handed_out_once unique,
+          add column override_device text,
+          add column override_set_by text references st_member,
+          add column is_override_applied boolean not null default false
+        """,
+    ),
   ]
 }

@@ -5,14 +5,18 @@ import json
 import sql { Row }
 import server/db { Page, PageRequest, Tx }
 import server/db_group
+import server/members_sql
 import server/row
 import server/tables
 import ./access { OwnMachine, Technician }
-import ./plan { Plan }
+import ./plan { Answer, Override, Plan }
 import ./policy { Device, Policy }
 
 type Machines {}
 Machines is tables.Shared { name = "machine" }
+
+type PendingOverrides {}
+PendingOverrides is tables.Shared { name = "pending_override" }
 
 type Boots {}
 Boots is tables.Shared { name = "boot" }
@@ -40,6 +44,19 @@ pub fn find(edit tx: Tx, _: Technician, name: MachineName) -> Machine {
     else fail error.not_found("No machine has that name.")
 }
 
+pub data Pending is Row { machine_id: Int, id: Int, device: Text, set_by: Text, set_at: Moment }
+
+// Returns these machines' pending overrides, by machine. `set_by` is a technician's name.
+pub fn pending_overrides(edit tx: Tx, _: Technician, machine_ids: [Int]) -> Map<Int, Pending> {
+  found = tx.all<Pending>("""
+    select machine_id, pending_override.id, device, setter.name as set_by, set_at
+    from {PendingOverrides.rows()}
+    join {members_sql.member_names()} setter on setter.id = pending_override.set_by
+    where machine_id = any({machine_ids})
+    """)
+  Map.of(found, pending => (pending.machine_id, copy pending))
+}
+
 pub fn add(edit tx: Tx, _: Technician, name: MachineName, take policy: Policy) {
   _ = tx.execute_one<Int>("""
     insert into {Machines.rows()} (name, policy) values ({name}, {json.AsText(policy)})
@@ -53,14 +70,32 @@ pub fn set_policy(edit tx: Tx, technician: Technician, name: MachineName, policy
   change_plan(edit tx, machine.id, plan => plan.set_policy(policy))
 }
 
-// Records a boot, and returns its id and its order.
-pub fn start_boot(edit tx: Tx, machine: OwnMachine, present: [Device]) -> (Int, List<Device>) {
-  order = change_plan(edit tx, machine.id, plan => plan.policy().boot_order(none, present))
+pub fn set_override(edit tx: Tx, technician: Technician, name: MachineName, device: Device) {
+  machine = find(edit tx, technician, name)
+  id = db_group.next_id(edit tx, "pending_override (id)")
+  override = Override { id, device, set_by: technician.id }
+  change_plan(edit tx, machine.id, plan => plan.set_override(override))
+}
+
+pub fn cancel_override(edit tx: Tx, technician: Technician, name: MachineName, id: Int) {
+  machine = find(edit tx, technician, name)
+  change_plan(edit tx, machine.id, plan => plan.cancel_override(id))
+}
+
+// Consumes any override and records the boot. Returns the boot's id too.
+pub fn start_boot(edit tx: Tx, machine: OwnMachine, present: [Device]) -> (Int, Answer) {
+  answer = change_plan(edit tx, machine.id, plan => plan.start_boot(present))
+  override = answer.override
   id = row.required(tx.execute_one<Int>("""
-    insert into {Boots.rows()} (machine_id, present, boot_order)
-    values ({machine.id}, {present}::text[], {order}::text[]) returning id
+    insert into {Boots.rows()} (
+      machine_id, present, boot_order,
+      override_id, override_device, override_set_by, is_override_applied)
+    values (
+      {machine.id}, {present}::text[], {answer.order}::text[],
+      {override?.id}, {override?.device}, {override?.set_by}, {answer.is_applied})
+    returning id
     """))
-  (id, order)
+  (id, answer)
 }
 
 // The machine's Plan stays locked until the transaction ends.

@@ -75,3 +75,20 @@ pub fn order_of(reply: Reply) -> Text {
   expect reply.status() == 201
   List.filled_by(reply.int_at("order.size"), at => reply.text_at("order.{at}")).join(" ")
 }
+
+pub fn try_override(technician: TestClient, name: Str, device: Str) -> Reply {
+  submit(technician, "/machines/{name}/override", [("device", device)])
+}
+
+// Sets an override, and returns the path that cancels it.
+pub fn set_override(technician: TestClient, name: Str, device: Str) -> Text {
+  expect redirects_to(try_override(technician, name, device), "/machines/{name}")
+  id = between(technician.get("/machines/{name}").body, "/override/", "/cancel")
+  "/machines/{name}/override/{id}/cancel"
+}
+
+pub fn has_pending(technician: TestClient, name: Str) -> Bool {
+  page = technician.get("/machines/{name}")
+  expect page.status() == 200
+  page.contains("Pending override:")
+}

@@ -67,3 +67,6 @@ pub fn paged_table(headings: [Str], rows: [Html], next: Str?, if_empty: Str) -> 
   more: Html = if next is some(after) { "<p><a href='?after={after}'>More</a></p>" } else { "" }
   "<table><tr>{head}</tr>{rows}</table>{more}"
 }
+
+// As in "2027-03-01 09:00:05 UTC".
+pub fn time(moment: Moment) -> Text { "{"{moment}".first_bytes(19).replace("T", " ")} UTC" }

@@ -4,7 +4,7 @@ import server/db { Tx }
 import server/http { Response }
 import server/verbs { Verbs }
 import ./access { Technician }
-import ./fleet { Machine, MachineName }
+import ./fleet { Machine, MachineName, Pending }
 import ./layout { Paging }
 import ./policy { Policy }
 import ./policy_text
@@ -16,8 +16,9 @@ pub fn add_routes(edit router: http.Router<Text>) {
 
 fn show_fleet(technician: Technician, edit tx: Tx, paging: Paging) -> Response {
   machines = fleet.list(edit tx, technician, paging.page())
-  headings: [Str] = ["Machine", "Policy"]
-  rows = machines.items.map(fleet_row)
+  pending = fleet.pending_overrides(edit tx, technician, machines.items.map(machine => machine.id))
+  headings: [Str] = ["Machine", "Policy", "Pending override"]
+  rows = machines.items.map(machine => fleet_row(machine, pending.get(machine.id)))
   layout.show(
     "Machines",
     """
@@ -32,11 +33,13 @@ fn show_fleet(technician: Technician, edit tx: Tx, paging: Paging) -> Response {
   )
 }
 
-fn fleet_row(machine: Machine) -> Html {
+fn fleet_row(machine: Machine, pending: read Pending?) -> Html {
+  override: Html = if pending is some(found) { override_summary(found) } else { "" }
   """
     <tr>
       <td><a href="/machines/{machine.name}">{machine.name}</a></td>
       <td>{policy_summary(machine.policy.value)}</td>
+      <td>{override}</td>
     </tr>
     """
 }
@@ -46,9 +49,39 @@ fn policy_summary(policy: Policy) -> Html {
   "{entries} <small>(fallback: {policy.fallback})</small>"
 }
 
+fn override_summary(pending: Pending) -> Html {
+  "<b>{pending.device}</b> <small>set by {pending.set_by}, {layout.time(pending.set_at)}</small>"
+}
+
 fn show_machine(technician: Technician, edit tx: Tx, name: MachineName) -> Response {
   machine = fleet.find(edit tx, technician, name)
-  layout.show(machine.name, "{policy_section(machine)}{key_section(machine)}")
+  pending = fleet.pending_overrides(edit tx, technician, [machine.id])
+  layout.show(machine.name, Html.join([
+    override_section(machine, pending.get(machine.id)),
+    policy_section(machine),
+    key_section(machine),
+  ]))
+}
+
+fn override_section(machine: Machine, pending: read Pending?) -> Html {
+  if pending is some(found) {
+    return """
+      <h2>Next boot</h2>
+      <p class="warning">Pending override: {override_summary(found)}</p>
+      <form method="post" action="/machines/{machine.name}/override/{found.id}/cancel">
+        <button>Cancel override</button>
+      </form>
+      """
+  }
+
+  """
+    <h2>Next boot</h2>
+    <p>No override is pending.</p>
+    <form method="post" action="/machines/{machine.name}/override">
+      <label>Device to try first, once <input name="device" placeholder="installer" required></label>
+      <button>Set override</button>
+    </form>
+    """
 }
 
 fn policy_section(machine: Machine) -> Html {

@@ -21,7 +21,9 @@ import ./machine_pages
 import ./sessions
 
 fn add_routes(edit router: http.Router<Text>) {
+  // Replaying a stored reply would hand out an override a second time.
   router.ignore_idempotency_keys()
+
   sessions.add_routes(edit router)
   machine_pages.add_routes(edit router)
   machine_forms.add_routes(edit router)
