@@ -4,12 +4,13 @@ import server/db { Tx }
 import server/http { Created, SignedIn }
 import server/verbs { Verbs }
 import ./access
-import ./fleet
+import ./fleet { Outcome }
 import ./policy { Device }
 
 pub fn add_routes(edit router: http.Router<Text>) {
   router.with(http.Options { caller_kinds: ["device"] }, group => {
     group.change("POST /boots", start_boot)
+    group.change("PUT /boots/:id/report", report)
   })
 }
 
@@ -30,4 +31,13 @@ fn start_boot(caller: SignedIn<Text>, edit tx: Tx, request: BootRequest) -> Crea
   override =
     answer.override.map(taken => HandedOut { device: taken.device, applied: answer.is_applied })
   Created(BootReply { id, order: answer.order, override })
+}
+
+type Detail = Text where it.char_count() <= 2_000, "can have at most 2,000 characters"
+
+data Report is Json { outcome: Outcome, detail: Detail = "" }
+
+fn report(caller: SignedIn<Text>, edit tx: Tx, id: Int, sent: Report) {
+  machine = access.own_machine(edit tx, caller)
+  fleet.report(edit tx, machine, id, sent.outcome, sent.detail)
 }

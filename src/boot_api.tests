@@ -1,4 +1,5 @@
-import server/scenarios { anonymous }
+import server/scenarios { anonymous, kill, start, wait }
+import server/test_db
 import ./lab { boot, enroll, has_pending, order_of, set_override, signed_in, submit, with_server }
 
 with scenarios
@@ -87,5 +88,44 @@ test "a canceled override isn't handed out, and a stale page can't cancel the ne
     _ = set_override(admin, "rack-1", "dvd")
     expect submit(admin, cancel).status() == 409
     expect order_of(boot(machine, "disk dvd usb")) == "dvd disk"
+  })
+}
+
+test "an override is gone whether its boot succeeds, fails or never reports" {
+  outcome = each("succeeded", "failed", "")
+  with_server(() => {
+    admin = signed_in("admin")
+    machine = enroll(admin, "rack-1", "disk")
+    _ = set_override(admin, "rack-1", "usb")
+    first = boot(machine, "disk usb")
+    expect order_of(first) == "usb disk"
+    if outcome != "" {
+      expect lab.report(machine, first.int_at("id"), outcome).status() == 204
+    }
+
+    kill()
+    wait(48h)
+    start([])
+    expect not has_pending(admin, "rack-1")
+    expect order_of(boot(machine, "disk usb")) == "disk"
+  })
+}
+
+test "a boot's first report is final, and comes from its own machine" {
+  with_server(() => {
+    admin = signed_in("admin")
+    (machine, other) = (enroll(admin, "rack-1", "disk"), enroll(admin, "rack-2", "disk"))
+    id = boot(machine, "disk").int_at("id")
+    expect lab.report(other, id, "succeeded").status() == 404
+    expect lab.report(machine, id, "exploded").status() == 400
+    expect lab.report(machine, id, "failed", "x".repeat(2_001)).status() == 400
+
+    for _ in 0..2 {
+      expect lab.report(machine, id, "failed", "no kernel").status() == 204
+    }
+
+    expect lab.report(machine, id, "succeeded", "no kernel").text_at("error") == "already_reported"
+    expect lab.report(machine, id, "failed", "no disk").text_at("error") == "already_reported"
+    expect test_db.rows("select outcome, detail from boot") == [["failed", "no kernel"]]
   })
 }

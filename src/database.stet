@@ -56,5 +56,13 @@ pub Migrations is db.Schema {
           add column is_override_applied boolean not null default false
         """,
     ),
+    db.step(
+      "add_boot_report",
+      """
+        alter table boot
+          add column outcome text check (outcome in ('succeeded', 'failed')),
+          add column detail text not null default ''
+        """,
+    ),
   ]
 }

@@ -1,7 +1,7 @@
 // Every statement about the lab's machines. Each function takes the caller whom it's for, so a
 // route can't reach it without having admitted one.
 import error
-import json
+import json { Json }
 import sql { Row }
 import server/db { Page, PageRequest, Tx }
 import server/db_group
@@ -96,6 +96,62 @@ pub fn start_boot(edit tx: Tx, machine: OwnMachine, present: [Device]) -> (Int, 
     returning id
     """))
   (id, answer)
+}
+
+pub type Outcome = succeeded | failed
+pub Outcome is Json
+pub Outcome is Row
+
+data Reported is Row { id: Int, outcome: Outcome?, detail: Text }
+
+// The first report is final, but may be sent again. Another machine's boot gets 404.
+pub fn report(edit tx: Tx, machine: OwnMachine, boot_id: Int, outcome: Outcome, detail: Str) {
+  own_boots = Boots.rows().where("machine_id = {machine.id}")
+  saved = error.found(tx.find_for_update<Reported>(own_boots, boot_id))
+  sent = Reported { id: boot_id, outcome, detail }
+  if saved == sent { return }
+  if saved.outcome is not none {
+    fail error.conflict("That boot already has a different report.", code: "already_reported")
+  }
+
+  tx.save(own_boots, saved, sent)
+}
+
+pub data Boot is Row {
+  id: Int,
+  machine_id: Int,
+  asked_at: Moment,
+  present: List<Text>,
+  boot_order: List<Text>,
+  override_device: Text?,
+  override_set_by: Text?,  // a technician's name
+  is_override_applied: Bool,
+  outcome: Outcome?,
+  detail: Text,
+}
+
+fn all_boots() -> sql.Rows<Boot> {
+  """
+    select boot.id, machine_id, asked_at, present, boot_order, override_device,
+      setter.name as override_set_by, is_override_applied, outcome, detail
+    from {Boots.rows()}
+    left join {members_sql.member_names()} setter on setter.id = boot.override_set_by
+    """
+}
+
+// Newest first.
+pub fn history(edit tx: Tx, _: Technician, machine_id: Int, wanted: PageRequest) -> Page<Boot> {
+  tx.page<Boot>(all_boots().where("machine_id = {machine_id}"), "id desc", wanted)
+}
+
+// Returns the latest boot of each of these machines that has one, by machine.
+pub fn last_boots(edit tx: Tx, _: Technician, machine_ids: [Int]) -> Map<Int, Boot> {
+  found = tx.all<Boot>("""
+    select latest.* from unnest({machine_ids}::bigint[]) wanted (id), lateral (
+      select * from {all_boots()} one where one.machine_id = wanted.id order by one.id desc limit 1
+    ) latest
+    """)
+  Map.of(found, boot => (boot.machine_id, copy boot))
 }
 
 // The machine's Plan stays locked until the transaction ends.

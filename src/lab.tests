@@ -92,3 +92,8 @@ pub fn has_pending(technician: TestClient, name: Str) -> Bool {
   expect page.status() == 200
   page.contains("Pending override:")
 }
+
+pub fn report(machine: TestClient, boot_id: Int, outcome: Str, detail: Str = "") -> Reply {
+  body = json.object().put("outcome", outcome).put("detail", detail).finish()
+  machine.put("/boots/{boot_id}/report", body)
+}

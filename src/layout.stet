@@ -2,13 +2,9 @@
 import error
 import markup
 import server/http { Response }
-import server/owned
 import server/page
 
 const style: Html = embed "style.html"
-
-// Reads a list's `after` and `limit` from the query string.
-pub type Paging = owned.Wanted<100>
 
 // A page for a technician who has signed in.
 pub fn show(title: Str, content: Html) -> Response {

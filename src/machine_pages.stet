@@ -1,11 +1,12 @@
 // The pages that show the lab's machines.
 import markup
-import server/db { Tx }
+import server/db { Page, Tx }
 import server/http { Response }
+import server/owned { Wanted }
 import server/verbs { Verbs }
 import ./access { Technician }
-import ./fleet { Machine, MachineName, Pending }
-import ./layout { Paging }
+import ./fleet { Boot, Machine, MachineName, Pending }
+import ./layout
 import ./policy { Policy }
 import ./policy_text
 
@@ -14,11 +15,15 @@ pub fn add_routes(edit router: http.Router<Text>) {
   router.query("GET /machines/:name", show_machine)
 }
 
-fn show_fleet(technician: Technician, edit tx: Tx, paging: Paging) -> Response {
+fn show_fleet(technician: Technician, edit tx: Tx, paging: Wanted<100>) -> Response {
   machines = fleet.list(edit tx, technician, paging.page())
-  pending = fleet.pending_overrides(edit tx, technician, machines.items.map(machine => machine.id))
-  headings: [Str] = ["Machine", "Policy", "Pending override"]
-  rows = machines.items.map(machine => fleet_row(machine, pending.get(machine.id)))
+  ids = machines.items.map(machine => machine.id)
+  pending = fleet.pending_overrides(edit tx, technician, ids)
+  last_boots = fleet.last_boots(edit tx, technician, ids)
+  headings: [Str] = ["Machine", "Policy", "Pending override", "Last boot"]
+  rows = machines.items.map(
+    machine => fleet_row(machine, pending.get(machine.id), last_boots.get(machine.id))
+  )
   layout.show(
     "Machines",
     """
@@ -33,13 +38,15 @@ fn show_fleet(technician: Technician, edit tx: Tx, paging: Paging) -> Response {
   )
 }
 
-fn fleet_row(machine: Machine, pending: read Pending?) -> Html {
+fn fleet_row(machine: Machine, pending: read Pending?, last_boot: read Boot?) -> Html {
+  latest: Html = if last_boot is some(boot) { boot_summary(boot) } else { "Never" }
   override: Html = if pending is some(found) { override_summary(found) } else { "" }
   """
     <tr>
       <td><a href="/machines/{machine.name}">{machine.name}</a></td>
       <td>{policy_summary(machine.policy.value)}</td>
       <td>{override}</td>
+      <td>{latest}</td>
     </tr>
     """
 }
@@ -53,12 +60,31 @@ fn override_summary(pending: Pending) -> Html {
   "<b>{pending.device}</b> <small>set by {pending.set_by}, {layout.time(pending.set_at)}</small>"
 }
 
-fn show_machine(technician: Technician, edit tx: Tx, name: MachineName) -> Response {
+fn boot_summary(boot: Boot) -> Html {
+  "{outcome(boot)} <small>{layout.time(boot.asked_at)}</small><br>{consumed_override(boot)}"
+}
+
+fn outcome(boot: Boot) -> Html {
+  match boot.outcome {
+    some(:succeeded) => "<span class='succeeded'>Succeeded</span>"
+    some(:failed) => "<span class='failed'>Failed</span>"
+    none => "No report"
+  }
+}
+
+fn show_machine(
+  technician: Technician,
+  edit tx: Tx,
+  name: MachineName,
+  paging: Wanted<20>,
+) -> Response {
   machine = fleet.find(edit tx, technician, name)
   pending = fleet.pending_overrides(edit tx, technician, [machine.id])
+  boots = fleet.history(edit tx, technician, machine.id, paging.page())
   layout.show(machine.name, Html.join([
     override_section(machine, pending.get(machine.id)),
     policy_section(machine),
+    history_section(boots),
     key_section(machine),
   ]))
 }
@@ -102,6 +128,35 @@ fn policy_fields(entries: Str, fallback: Str) -> Html {
     <label>Fallback <small>The answer when none of those is present</small>
       <input name="fallback" value="{fallback}" required></label>
     """
+}
+
+fn history_section(boots: Page<Boot>) -> Html {
+  headings: [Str] = ["Asked at", "Devices present", "Order given", "Override", "Outcome"]
+  rows = boots.items.map(history_row)
+  "<h2>Last boots</h2>{layout.paged_table(headings, rows, boots.next, "No boots yet.")}"
+}
+
+fn history_row(boot: Boot) -> Html {
+  """
+    <tr>
+      <td>{layout.time(boot.asked_at)}</td>
+      <td>{boot.present.join(", ")}</td>
+      <td>{boot.boot_order.join(", ")}</td>
+      <td>{consumed_override(boot)}</td>
+      <td>{outcome(boot)} <small>{boot.detail}</small></td>
+    </tr>
+    """
+}
+
+fn consumed_override(boot: Boot) -> Html {
+  (some(device), some(set_by)) = (boot.override_device, boot.override_set_by) else return ""
+  note: Html = if boot.is_override_applied {
+    ""
+  } else {
+    " <span class='failed'>was absent, so not applied</span>"
+  }
+
+  "<b>{device}</b>{note} <small>set by {set_by}</small>"
 }
 
 fn key_section(machine: Machine) -> Html {
