@@ -16,6 +16,9 @@ pub const admin_role = 1
 // Anyone with an account. They all share the whole fleet.
 pub type Technician = http.SignedIn<Text>
 
+// A technician who also manages the accounts.
+pub type Admin = http.Staff<Text>
+
 // The machine whose key came with the request. Only `own_machine` can make one.
 pub type OwnMachine { pub readonly id: Int }
 

@@ -17,7 +17,10 @@ pub fn with_server(scene: fn()) {
 // Posts a form, as a browser does.
 pub fn submit(client: TestClient, path: Str, fields: [(Str, Str)] = []) -> Reply {
   body = fields.map(((name, value)) => "{name}={value.percent_encode()}").join("&")
-  client.post(path, body, :form)
+  client
+    .with_header("accept", "text/html")
+    .with_header("sec-fetch-mode", "navigate")
+    .post(path, body, :form)
 }
 
 pub fn try_login(name: Str, typed: Str) -> Reply {
@@ -25,6 +28,15 @@ pub fn try_login(name: Str, typed: Str) -> Reply {
 }
 
 pub fn signed_in(name: Str) -> TestClient { as_user(name).with_login(try_login(name, password)) }
+
+// Adds a technician, and signs them in.
+pub fn hire(admin: TestClient, name: Str) -> TestClient {
+  expect redirects_to(
+    submit(admin, "/technicians", [("name", name), ("password", password)]),
+    "/technicians",
+  )
+  signed_in(name)
+}
 
 pub fn redirects_to(reply: Reply, path: Str) -> Bool {
   reply.status() == 303 and reply.header("location") == path

@@ -6,15 +6,13 @@ import server/page
 
 const style: Html = embed "style.html"
 
+const technician_menu: Html = """
+  <a href="/account">Account</a>
+  <form method="post" action="/logout"><button>Sign out</button></form>
+  """
+
 // A page for a technician who has signed in.
-pub fn show(title: Str, content: Html) -> Response {
-  frame(
-    200,
-    title,
-    "<form method='post' action='/logout'><button>Sign out</button></form>",
-    content,
-  )
-}
+pub fn show(title: Str, content: Html) -> Response { frame(200, title, technician_menu, content) }
 
 pub fn show_to_anyone(status: u16, title: Str, content: Html) -> Response {
   frame(status, title, "", content)
@@ -37,6 +35,10 @@ pub fn show_error(failure: error.Error) -> Response {
 fn explanation(failure: error.Error) -> Text {
   match failure.server_kind() {
     :bad_password => "Wrong name or password."
+    :shut_out => "That account is disabled."
+    :bad_name | :name_size => "A name needs 1 to 64 bytes, with no slash or invisible character."
+    :name_taken => "Someone already has that name."
+    :weak_password => "A password needs at least 8 characters, and can't be a well-known one."
     else => failure.public_message()
   }
 }

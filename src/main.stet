@@ -19,12 +19,14 @@ import ./machine_forms
 import ./machine_keys
 import ./machine_pages
 import ./sessions
+import ./technicians
 
 fn add_routes(edit router: http.Router<Text>) {
   // Replaying a stored reply would hand out an override a second time.
   router.ignore_idempotency_keys()
 
   sessions.add_routes(edit router)
+  technicians.add_routes(edit router)
   machine_pages.add_routes(edit router)
   machine_forms.add_routes(edit router)
   machine_keys.add_routes(edit router)

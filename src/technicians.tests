@@ -1,0 +1,79 @@
+import server/scenarios { Reply, TestClient, as_user }
+import ./lab {
+  boot, enroll, hire, order_of, password, redirects_to, signed_in, submit, try_login, with_server,
+}
+
+with scenarios
+
+const other_password: Str = "another long secret"
+
+// The path under which an admin manages the first technician.
+fn first_account(admin: TestClient) -> Text {
+  "/technicians/{lab.between(admin.get("/technicians").body, `action="/technicians/`, "/")}"
+}
+
+fn try_hiring(client: TestClient, name: Str, first_password: Str = password) -> Reply {
+  submit(client, "/technicians", [("name", name), ("password", first_password)])
+}
+
+test "only an admin manages accounts" {
+  with_server(() => {
+    admin = signed_in("admin")
+    ann = hire(admin, "ann")
+    expect admin.get("/account").contains("/technicians")
+    expect not ann.get("/account").contains("/technicians")
+    expect ann.get("/technicians").status() == 403 and try_hiring(ann, "bo").status() == 403
+    for action in ["disable", "enable", "password"] {
+      expect submit(ann, "{first_account(admin)}/{action}", [("password", other_password)]).status()
+        == 403
+    }
+  })
+}
+
+test "a refused account is explained in words" {
+  with_server(() => {
+    admin = signed_in("admin")
+    expect try_hiring(admin, "admin").contains("Someone already has that name.")
+    expect try_hiring(admin, "a/b").contains("A name needs 1 to 64 bytes")
+    expect try_hiring(admin, "ann", "short").contains("at least 8 characters")
+  })
+}
+
+test "a disabled technician is shut out, but their keys and overrides go on working" {
+  with_server(() => {
+    admin = signed_in("admin")
+    ann = hire(admin, "ann")
+    machine = enroll(ann, "rack-1", "disk")
+    _ = lab.set_override(ann, "rack-1", "usb")
+
+    expect redirects_to(submit(admin, "{first_account(admin)}/disable"), "/technicians")
+    expect redirects_to(lab.set_policy(ann, "rack-1", "dvd"), "/login")
+    expect try_login("ann", password).contains("That account is disabled.")
+    expect order_of(boot(machine, "disk dvd usb")) == "usb disk"
+    expect admin.get("/machines/rack-1").contains("set by ann")
+
+    _ = submit(admin, "{first_account(admin)}/enable")
+    expect signed_in("ann").get("/").status() == 200
+  })
+}
+
+test "a changed or reset password ends the old one and its sessions" {
+  with_server(() => {
+    admin = signed_in("admin")
+    (ann, elsewhere) = (hire(admin, "ann"), signed_in("ann"))
+    guess =
+      submit(ann, "/account/password", [("password", "a guess"), ("new_password", other_password)])
+    expect guess.status() == 403
+
+    changed =
+      submit(ann, "/account/password", [("password", password), ("new_password", other_password)])
+    renewed = as_user("ann").with_login(changed)
+    expect renewed.get("/").status() == 200 and redirects_to(elsewhere.get("/"), "/login")
+    expect try_login("ann", password).status() == 401
+
+    _ = submit(admin, "{first_account(admin)}/password", [("password", password)])
+    expect redirects_to(renewed.get("/"), "/login")
+    expect try_login("ann", other_password).status() == 401
+    expect redirects_to(try_login("ann", password), "/")
+  })
+}
