@@ -1,0 +1,87 @@
+import server/access_test { Customer }
+import server/scenarios { anonymous, as_user }
+import ./lab {
+  boot, enroll, has_pending, hire, order_of, password, set_override, signed_in, submit, with_key,
+  with_server,
+}
+
+with scenarios
+
+test "only a machine's own key fetches or consumes its override" {
+  with_server(() => {
+    admin = signed_in("admin")
+    (replaced, other) = (enroll(admin, "rack-1", "disk"), enroll(admin, "rack-2", "disk"))
+    machine = with_key(lab.new_key(admin, "rack-1"))
+    _ = set_override(admin, "rack-1", "installer")
+
+    for stranger in [anonymous(), admin, replaced, with_key("boot_{"0".repeat(64)}")] {
+      expect boot(stranger, "disk installer").status() == 401
+    }
+
+    expect order_of(boot(other, "disk installer")) == "disk"
+    expect other.post("/boots", `{"machine":"rack-1","present":["installer"]}`).status() == 400
+    expect order_of(boot(machine, "disk installer")) == "installer disk"
+  })
+}
+
+test "no page or form works for a machine's key, or for someone who isn't signed in" {
+  with_server(() => {
+    admin = signed_in("admin")
+    machine = enroll(admin, "rack-1", "disk")
+    cancel = set_override(admin, "rack-1", "installer")
+    before = admin.get("/").body
+    for path in ["/", "/machines/rack-1", "/account", "/technicians"] {
+      expect machine.get(path).status() == 401
+      expect lab.redirects_to(anonymous().get(path), "/login")
+    }
+
+    form = "name=rack-2&entries=usb&fallback=usb&device=usb&password={password}"
+    for path in [
+      "/machines",
+      "/machines/rack-1/policy",
+      "/machines/rack-1/override",
+      "/machines/rack-1/key",
+      cancel,
+      "/technicians",
+    ] {
+      for stranger in [machine, anonymous()] {
+        expect stranger.post(path, form, :form).status() == 401
+      }
+    }
+
+    expect admin.get("/").body == before
+  })
+}
+
+test "another site can't set an override with a technician's cookie" {
+  with_server(() => {
+    lab.add_machine(signed_in("admin"), "rack-1", "disk")
+    var browser = anonymous().with_cookies()
+    expect browser.post("/login", "name=admin&password={password}").contains("rack-1")
+    expect browser.post_cross_site("/machines/rack-1/override", "device=usb").status() == 403
+    expect browser.get("/machines/rack-1").contains("No override is pending.")
+  })
+}
+
+// The machines are the ones to keep apart, and the technicians serve them all.
+fn set_up_machine(name: Str) -> Customer {
+  admin = signed_in("admin")
+  technician = hire(admin, name)
+  machine = enroll(technician, name, "disk-{name}")
+  _ = set_override(technician, name, "usb-{name}")
+  _ = lab.report(machine, boot(machine, "disk-{name} usb-{name}").int_at("id"), "failed", name)
+  _ = boot(machine, "disk-{name}")
+  _ = set_override(technician, name, "dvd-{name}")
+  Customer {
+    people: [machine],
+    staff: [admin, technician],
+    staff_only: ["/", "/machines/*", "/technicians/*", "/account/*", "/logout"],
+    refused: [(technician, "/boots/*"), (technician, "/technicians/*")],
+  }
+}
+
+// This finds each route by itself, including any that's added later.
+test "no route lets one machine see or change another's data" {
+  set_time_limit(5m)
+  access_test.run(with_server, set_up_machine, [:shared("/login")])
+}
