@@ -8,3 +8,8 @@ limits src/main.stet
   // One file has every statement about machines.
   only src/fleet may use server/tables, db.unchecked, members_sql.member_names
   only src/machine_keys may use api_keys_sql.device_key_rights, api_keys_sql.revoke_device_keys
+  nobody may use other opt-outs
+
+  // A technician and a machine sign in as the same type, so this keeps each to their own half.
+  only src/boot_api may use src/fleet.start_boot, src/fleet.report
+  only src/machine_pages, src/machine_forms, src/machine_keys may use src/fleet.stet except src/fleet.start_boot, src/fleet.report
