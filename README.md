@@ -1,3 +1,61 @@
 # Fleet Boot Order Manager
 
-An HTTP service on Postgres that tells a lab's machines what to boot. SPEC.md describes it.
+Tells a lab's machines what to boot. Technicians keep each machine's policy on web pages, and can set a one-shot override there, such as "boot the installer next time". At power-on a machine sends its key and the devices that it sees, gets its boot order, and later reports how the boot went. The data is in Postgres 14 or later, and several copies of the server can share it.
+
+## Running it
+
+    stet build
+    ADMIN_NAME=admin ADMIN_PASSWORD=choose-a-long-one kit/bin/with-database tmp/main
+
+That serves http://127.0.0.1:8080 on a development database. Sign in there as the admin, who adds the other technicians under Account.
+
+For a real lab, build with `stet release`, and run the program in out/ behind a proxy that does HTTPS.
+
+| Setting | Meaning |
+|-|-|
+| `DATABASE_URL` | The Postgres database. The server creates its tables |
+| `ADMIN_NAME`, `ADMIN_PASSWORD` | The admin, who is added once for each name |
+| `HOST`, `PORT` | Where to listen, by default 127.0.0.1 and 8080 |
+| `HOSTS`, `STET_BEHIND_PROXY` | The site's host names, and `https` if it's behind such a proxy |
+
+## Using it
+
+A policy has a device on each line, as in `network`, or `usb else disk` for one with a fallback. The machine also has a declared fallback, for when none of those is present. Device names are your own: up to 64 lower-case letters, digits and `._:-`.
+
+A technician would use the pages, but a script can post the same forms:
+
+    URL=http://127.0.0.1:8080
+    curl -c cookies $URL/login -d name=admin -d password=choose-a-long-one
+    curl -b cookies $URL/machines -d name=rack-1 -d fallback=shell --data-urlencode $'entries=usb else disk\nnetwork'
+    curl -b cookies $URL/machines/rack-1/override -d device=installer
+    KEY=$(curl -b cookies $URL/machines/rack-1/key -d password=choose-a-long-one | grep -o 'boot_[^<]*')
+
+The machine asks for its order, and reports on that boot by its id:
+
+    curl $URL/boots -H "Authorization: Bearer $KEY" --json '{"present": ["disk", "installer", "network"]}'
+    # {"id":1,"order":["installer","disk","network"],"override":{"device":"installer","applied":true}}
+
+    curl -X PUT $URL/boots/1/report -H "Authorization: Bearer $KEY" --json '{"outcome": "failed", "detail": "no kernel"}'
+
+    curl $URL/boots -H "Authorization: Bearer $KEY" --json '{"present": ["disk", "installer", "network"]}'
+    # {"id":2,"order":["disk","network"],"override":null}
+
+`outcome` is `succeeded` or `failed`, and `detail` is optional. `applied` is false if the override's device wasn't present. A machine's errors are JSON, with an `error` code and a `message`.
+
+## What's proved, and what's tested
+
+**Proved,** for every policy, override and list of present devices (src/policy.stet and src/plan.stet):
+- An order is never empty, and has no device twice.
+- If the override's device or any listed device is present, the order has just the present devices that those call for, with the override's first and the rest in policy order. Otherwise it's the declared fallback alone.
+- Answering a boot request hands out the pending override and clears it, so that the next answer comes from the policy alone.
+- Editing the policy or setting another override can't drop or replace a pending one. Canceling removes only the one that it names.
+
+Those proofs are about a machine's state in memory. Locking, loading and saving it, and copying the answer into the reply, are only tested.
+
+**Checked at run time:** the database refuses to record one override at two boots.
+
+**Only tested,** against Postgres:
+- Exactly one of several simultaneous requests gets an override, including when 300 machines ask two servers at once.
+- An override stays gone after a failed or unreported boot, and isn't handed out twice after a crash or a lost reply.
+- Only a machine's own key reaches its override and its boots, and only technicians reach the pages and forms.
+- Reading a typed policy, the reports, the accounts, and what the pages show.
