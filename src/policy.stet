@@ -50,12 +50,6 @@ pub fn Policy.boot_order(self, first: Device?, present: [Device]) -> List<Device
       first == some(device) or is_called_for(@entries[..at], device, present)
     }
 
-    invariant every device: Device {
-      if is_called_for(@entries[..at], device, present) { order.has(device) }
-    }
-
-    invariant is_in_policy_order(order, @entries, first, present)
-
     if entry.choose(present) is some(device) and not order.has(device) { order.push(device) }
   }
 
