@@ -10,6 +10,10 @@ limits src/main.stet
   only src/machine_keys may use api_keys_sql.device_key_rights, api_keys_sql.revoke_device_keys
   nobody may use other opt-outs
 
-  // A technician and a machine sign in as the same type, so this keeps each to their own half.
+  // Every route takes one of src/access's callers, apart from the two for signing in.
+  nobody may use http.SignedIn.admit, http.IfSignedIn.admit, http.MaybeStaff.admit
+  only src/sessions may use http.Anyone.admit
+
+  // The machines' routes and the technicians' each keep to their own statements.
   only src/boot_api may use src/fleet.start_boot, src/fleet.report
   only src/machine_pages, src/machine_forms, src/machine_keys may use src/fleet.stet except src/fleet.start_boot, src/fleet.report

@@ -1,9 +1,9 @@
 // The JSON routes that machines call. None of them names a machine: the key says which it is.
 import json { Json }
 import server/db { Tx }
-import server/http { Created, SignedIn }
+import server/http { Created }
 import server/verbs { Verbs }
-import ./access
+import ./access { KeyHolder }
 import ./fleet { Outcome }
 import ./policy { Device }
 
@@ -25,7 +25,7 @@ BootReply is Json { writes_null = true }
 // `applied` is false if the device wasn't present, and so isn't at the head of the order.
 data HandedOut { device: Device, applied: Bool }
 
-fn start_boot(caller: SignedIn<Text>, edit tx: Tx, request: BootRequest) -> Created<BootReply> {
+fn start_boot(caller: KeyHolder, edit tx: Tx, request: BootRequest) -> Created<BootReply> {
   machine = access.own_machine(edit tx, caller)
   (id, answer) = fleet.start_boot(edit tx, machine, request.present)
   override =
@@ -37,7 +37,7 @@ type Detail = Text where it.char_count() <= 2_000, "can have at most 2,000 chara
 
 data Report is Json { outcome: Outcome, detail: Detail = "" }
 
-fn report(caller: SignedIn<Text>, edit tx: Tx, id: Int, sent: Report) {
+fn report(caller: KeyHolder, edit tx: Tx, id: Int, sent: Report) {
   machine = access.own_machine(edit tx, caller)
   fleet.report(edit tx, machine, id, sent.outcome, sent.detail)
 }

@@ -73,7 +73,7 @@ pub fn set_policy(edit tx: Tx, technician: Technician, name: MachineName, policy
 pub fn set_override(edit tx: Tx, technician: Technician, name: MachineName, device: Device) {
   machine = find(edit tx, technician, name)
   id = db_group.next_id(edit tx, "pending_override (id)")
-  override = Override { id, device, set_by: technician.id }
+  override = Override { id, device, set_by: technician.session.id }
   change_plan(edit tx, machine.id, plan => plan.set_override(override))
 }
 

@@ -8,9 +8,9 @@ import ./database
 import ./main
 
 pub const password: Str = "correct-horse-battery"
+pub const settings: List<Text> = ["ADMIN_NAME=admin", "ADMIN_PASSWORD={password}"]
 
 pub fn with_server(scene: fn()) {
-  settings: [Str] = ["ADMIN_NAME=admin", "ADMIN_PASSWORD={password}"]
   test_db.run(main.main, database.Migrations.steps, settings: settings, scene)
 }
 

@@ -23,14 +23,14 @@ fn replace_key(
   name: MachineName,
   form: KeyForm,
 ) -> Response {
-  members.confirm_caller(request, technician, form.password, accounts)
+  members.confirm_caller(request, technician.session, form.password, accounts)
   token = auth.new_prefixed_token("boot_")
   db.transaction(tx => {
     device_id = "{fleet.find(edit tx, technician, name).id}"
     api_keys_sql.revoke_device_keys(edit tx, device_id)
     options = api_keys_sql.Options { sessions: accounts.sessions() }
     rights = api_keys_sql.device_key_rights(device_id)
-    _ = api_keys_sql.add(edit tx, technician, name, token, options, rights, max_keys: 1)
+    _ = api_keys_sql.add(edit tx, technician.session, name, token, options, rights, max_keys: 1)
   })
 
   layout.show(

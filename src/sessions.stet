@@ -35,5 +35,5 @@ fn log_in(_: Anyone<NoLimit>, request: Request, form: LoginForm) -> Response {
 }
 
 fn log_out(technician: Technician, request: Request) -> Response {
-  members.log_out(request, technician, accounts, http.redirect("/login"))
+  members.log_out(request, technician.session, accounts, http.redirect("/login"))
 }

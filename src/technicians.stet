@@ -22,7 +22,7 @@ pub fn add_routes(edit router: http.Router<Text>) {
 }
 
 fn show_account(technician: Technician) -> Response {
-  is_admin = technician.role >= access.admin_role
+  is_admin = technician.session.role >= access.admin_role
   admin_link: Html = if is_admin {
     "<p><a href='/technicians'>Manage technicians</a></p>"
   } else {
@@ -47,7 +47,7 @@ data PasswordChange is Form { password: Password, new_password: Password }
 fn change_password(technician: Technician, request: Request, form: PasswordChange) -> Response {
   members.new_password(
     request,
-    technician,
+    technician.session,
     form.password,
     form.new_password,
     accounts,
