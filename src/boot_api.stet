@@ -5,6 +5,7 @@ import server/http { Created }
 import server/verbs { Verbs }
 import ./access { KeyHolder }
 import ./fleet { Outcome }
+import ./plan { Answer }
 import ./policy { Device }
 
 pub fn add_routes(edit router: http.Router<Text>) {
@@ -26,11 +27,27 @@ BootReply is Json { writes_null = true }
 data HandedOut { device: Device, applied: Bool }
 
 fn start_boot(caller: KeyHolder, edit tx: Tx, request: BootRequest) -> Created<BootReply> {
+  // The reply is the answer to one boot, for the devices that the machine sent.
+  claim fleet.start_boot.calls.size <= 1
+  claim if succeeds {
+    any fleet.start_boot(_, _, present) returned boot {
+      present == request.present and tells(result.value, boot.0, boot.1)
+    }
+  }
+
   machine = access.own_machine(edit tx, caller)
   (id, answer) = fleet.start_boot(edit tx, machine, request.present)
   override =
     answer.override.map(taken => HandedOut { device: taken.device, applied: answer.is_applied })
   Created(BootReply { id, order: answer.order, override })
+}
+
+spec fn tells(reply: BootReply, id: Int, answer: Answer) -> Bool {
+  reply.id == id and reply.order == answer.order and match (reply.override, answer.override) {
+    (some(told), some(taken)) => told.device == taken.device and told.applied == answer.is_applied
+    (none, none) => true
+    else => false
+  }
 }
 
 type Detail = Text where it.char_count() <= 2_000, "can have at most 2,000 characters"

@@ -6,7 +6,6 @@ import sql { Row }
 import server/db { Page, PageRequest, Tx }
 import server/db_group
 import server/members_sql
-import server/row
 import server/tables
 import ./access { OwnMachine, Technician }
 import ./plan { Answer, Override, Plan }
@@ -84,19 +83,63 @@ pub fn cancel_override(edit tx: Tx, technician: Technician, name: MachineName, i
 
 // Consumes any override and records the boot. Returns the boot's id too.
 pub fn start_boot(edit tx: Tx, machine: OwnMachine, present: [Device]) -> (Int, Answer) {
+  // One plan is asked once, and it's the caller's own.
+  claim before change_plan(_, machine_id, _) { machine_id == machine.id }
+  claim Plan.start_boot.calls.size <= 1
+  claim if succeeds {
+    any Plan.start_boot(_, seen) returned given { seen == present and given == result.1 }
+  }
+
+  // The history gets one boot, which is that machine's and has that answer.
+  claim save_boot.calls.size <= 1
+  claim if succeeds {
+    any save_boot(_, boot) returned _ {
+      boot.id == result.0 and records(boot, machine.id, present, result.1)
+    }
+  }
+
   answer = change_plan(edit tx, machine.id, plan => plan.start_boot(present))
-  override = answer.override
-  id = row.required(tx.execute_one<Int>("""
-    insert into {Boots.rows()} (
-      machine_id, present, boot_order,
-      override_id, override_device, override_set_by, is_override_applied)
-    values (
-      {machine.id}, {present}::text[], {answer.order}::text[],
-      {override?.id}, {override?.device}, {override?.set_by}, {answer.is_applied})
-    returning id
-    """))
+  id = db_group.next_id(edit tx, "boot (id)")
+  save_boot(edit tx, NewBoot {
+    id,
+    machine_id: machine.id,
+    present: copy present,
+    boot_order: answer.order,
+    override_id: answer.override?.id,
+    override_device: answer.override?.device,
+    override_set_by: answer.override?.set_by,
+    is_override_applied: answer.is_applied,
+  })
+
   (id, answer)
 }
+
+data NewBoot is Row {
+  id: Int,
+  machine_id: Int,
+  present: List<Device>,
+  boot_order: List<Device>,
+  override_id: Int?,
+  override_device: Device?,
+  override_set_by: Text?,
+  is_override_applied: Bool,
+}
+
+spec fn records(boot: NewBoot, machine_id: Int, present: [Device], answer: Answer) -> Bool {
+  boot.machine_id == machine_id
+    and boot.present == present
+    and boot.boot_order == answer.order
+    and boot.is_override_applied == answer.is_applied
+    and match answer.override {
+      some(taken) => boot.override_id == some(taken.id)
+        and boot.override_device == some(taken.device)
+        and boot.override_set_by == some(taken.set_by)
+      none =>
+        boot.override_id is none and boot.override_device is none and boot.override_set_by is none
+    }
+}
+
+fn save_boot(edit tx: Tx, boot: NewBoot) { tx.insert(Boots.rows(), boot) }
 
 pub type Outcome = succeeded | failed
 pub Outcome is Json
