@@ -65,20 +65,23 @@ pub fn add(edit tx: Tx, _: Technician, name: MachineName, take policy: Policy) {
 }
 
 pub fn set_policy(edit tx: Tx, technician: Technician, name: MachineName, policy: Policy) {
-  machine = find(edit tx, technician, name)
-  change_plan(edit tx, machine.id, plan => plan.set_policy(policy))
+  edit_plan(edit tx, technician, name, plan => plan.set_policy(policy))
 }
 
 pub fn set_override(edit tx: Tx, technician: Technician, name: MachineName, device: Device) {
-  machine = find(edit tx, technician, name)
   id = db_group.next_id(edit tx, "pending_override (id)")
   override = Override { id, device, set_by: technician.session.id }
-  change_plan(edit tx, machine.id, plan => plan.set_override(override))
+  edit_plan(edit tx, technician, name, plan => plan.set_override(override))
 }
 
 pub fn cancel_override(edit tx: Tx, technician: Technician, name: MachineName, id: Int) {
   machine = find(edit tx, technician, name)
-  change_plan(edit tx, machine.id, plan => plan.cancel_override(id))
+  change_plan(edit tx, machine.id, plan => {
+    claim succeeds == ((old plan).pending?.id == some(id))
+    claim if succeeds { plan.pending is none }
+
+    plan.cancel_override(id)
+  })
 }
 
 // Consumes any override and records the boot. Returns the boot's id too.
@@ -98,7 +101,14 @@ pub fn start_boot(edit tx: Tx, machine: OwnMachine, present: [Device]) -> (Int, 
     }
   }
 
-  answer = change_plan(edit tx, machine.id, plan => plan.start_boot(present))
+  answer = change_plan(edit tx, machine.id, plan => {
+    claim succeeds and result.override == (old plan).pending and plan.pending is none
+    claim succeeds
+      and result.order == (old plan).policy().boot_order(result.override?.device, present)
+
+    plan.start_boot(present)
+  })
+
   id = db_group.next_id(edit tx, "boot (id)")
   save_boot(edit tx, NewBoot {
     id,
@@ -139,7 +149,11 @@ spec fn records(boot: NewBoot, machine_id: Int, present: [Device], answer: Answe
     }
 }
 
-fn save_boot(edit tx: Tx, boot: NewBoot) { tx.insert(Boots.rows(), boot) }
+fn save_boot(edit tx: Tx, boot: NewBoot) {
+  claim any Tx.insert<Boots, sql.Everyone, NewBoot>(_, _, row) returned _ { row == boot }
+
+  tx.insert(Boots.rows(), boot)
+}
 
 pub type Outcome = succeeded | failed
 pub Outcome is Json
@@ -195,6 +209,24 @@ pub fn last_boots(edit tx: Tx, _: Technician, machine_ids: [Int]) -> Map<Int, Bo
     ) latest
     """)
   Map.of(found, boot => (boot.machine_id, copy boot))
+}
+
+// Every change to a plan but a boot or a cancel.
+fn edit_plan(
+  edit tx: Tx,
+  technician: Technician,
+  name: MachineName,
+  change: pure fn(edit Plan) fails error.Error,
+) {
+  machine = find(edit tx, technician, name)
+  change_plan(edit tx, machine.id, plan => keep_override(edit plan, change))
+}
+
+// This is proved for each `change` that the program has, including any that's added later.
+fn keep_override(edit plan: Plan, change: pure fn(edit Plan) fails error.Error) {
+  claim if succeeds and (old plan).pending is not none { plan.pending == (old plan).pending }
+
+  change(edit plan)
 }
 
 // The machine's Plan stays locked until the transaction ends.

@@ -14,12 +14,24 @@ import server/session_sql
 import ./access
 import ./boot_api
 import ./database
+import ./fleet
 import ./layout
 import ./machine_forms
 import ./machine_keys
 import ./machine_pages
 import ./sessions
 import ./technicians
+
+// An override stays pending until a boot of its own machine records it or a technician cancels it.
+// These hold every route to the functions whose claims say so. Of the other writes, `add` only adds
+// a machine, and `report` only saves an outcome.
+claim never uses Db.write except [fleet.change_plan, fleet.save_boot, fleet.add, fleet.report]
+claim never uses fleet.change_plan except [fleet.start_boot, fleet.cancel_override, fleet.edit_plan]
+claim never uses fleet.save_boot except [fleet.start_boot]
+
+// Nothing starts a boot or cancels an override as a side effect.
+claim never uses fleet.start_boot except [boot_api.start_boot]
+claim never uses fleet.cancel_override except [machine_forms.cancel_override]
 
 fn add_routes(edit router: http.Router<Text>) {
   // Replaying a stored reply would hand out an override a second time.
