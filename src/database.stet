@@ -2,6 +2,7 @@
 import server/api_keys_sql
 import server/db
 import server/db_group
+import server/db_rules
 import server/idempotency_sql
 import server/members_sql
 import server/session_sql
@@ -64,5 +65,24 @@ pub Migrations is db.Schema {
           add column detail text not null default ''
         """,
     ),
+    // These cover what a proof can't see, which is what a statement does to the rows. They have no
+    // subqueries, since a rule that looks up boots slows every boot by a third or more.
+    db_rules.on_update("override_is_final", "pending_override", "false").ignorable(),
+    db_rules.on_update(
+      "boot_is_final",
+      "boot",
+      """
+        (new.id, new.machine_id, new.asked_at, new.present, new.boot_order, new.override_id,
+          new.override_device, new.override_set_by, new.is_override_applied)
+        is not distinct from
+        (old.id, old.machine_id, old.asked_at, old.present, old.boot_order, old.override_id,
+          old.override_device, old.override_set_by, old.is_override_applied)
+        """,
+    ).ignorable(),
+    db_rules.on_update(
+      "report_is_final",
+      "boot",
+      "old.outcome is null or (new.outcome, new.detail) is not distinct from (old.outcome, old.detail)",
+    ).ignorable(),
   ]
 }

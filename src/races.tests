@@ -1,6 +1,5 @@
 // An override among simultaneous requests, and among faults.
 import tasks
-import server/db { Db }
 import server/scenarios { Reply }
 import server/test_db
 import ./lab { boot, enroll, has_pending, order_of, set_override, signed_in, submit, with_server }
@@ -78,18 +77,5 @@ test "whatever fails, an override goes to exactly one recorded boot and is never
 
     expect order_of(boot(machine, "disk usb")) == if is_pending { "usb disk" } else { "disk" }
     expect boots_with_override() == 1
-  })
-}
-
-test "the database refuses to record one override at a second boot" {
-  with_server(() => {
-    admin = signed_in("admin")
-    machine = enroll(admin, "rack-1", "disk")
-    _ = set_override(admin, "rack-1", "usb")
-    _ = (boot(machine, "disk usb"), boot(machine, "disk usb"))
-    with db.Pool = db.new_pool(), Db = test_db.of_scene() {
-      expect db.execute("update boot set override_id = (select max(override_id) from boot)") fails e
-        and e.cause == :duplicate("handed_out_once")
-    }
   })
 }

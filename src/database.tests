@@ -1,0 +1,48 @@
+// What the database refuses, whoever sends it.
+import sql
+import server/db { Db }
+import server/scenarios
+import server/test_db
+import ./lab { boot, enroll, order_of, set_override, signed_in, with_server }
+
+with scenarios
+
+fn breaks(rule: Str, statement: sql.Statement) -> Bool {
+  with db.Pool = db.new_pool(), Db = test_db.of_scene() {
+    _ = db.execute(statement) catch e { return "{e}".contains(rule) }
+  }
+
+  false
+}
+
+test "no statement can alter a pending override, a boot's answer or its first report" {
+  with_server(() => {
+    admin = signed_in("admin")
+    machine = enroll(admin, "rack-1", "disk")
+    lab.add_machine(admin, "rack-2", "disk")
+    _ = set_override(admin, "rack-1", "usb")
+    _ = lab.report(machine, boot(machine, "disk usb").int_at("id"), "failed", "no kernel")
+    _ = set_override(admin, "rack-1", "dvd")
+
+    expect breaks("override_is_final", "update pending_override set machine_id = 2")
+    expect breaks("boot_is_final", "update boot set machine_id = 2")
+    expect breaks("boot_is_final", "update boot set override_id = null")
+    expect breaks("boot_is_final", "update boot set boot_order = array['dvd']")
+    expect breaks("report_is_final", "update boot set outcome = null")
+    expect breaks("report_is_final", "update boot set detail = ''")
+    expect order_of(boot(machine, "disk dvd")) == "dvd disk"
+  })
+}
+
+test "the database refuses to record one override at a second boot" {
+  with_server(() => {
+    admin = signed_in("admin")
+    machine = enroll(admin, "rack-1", "disk")
+    _ = set_override(admin, "rack-1", "usb")
+    _ = (boot(machine, "disk usb"), boot(machine, "disk usb"))
+    with db.Pool = db.new_pool(), Db = test_db.of_scene() {
+      expect db.execute("update boot set override_id = (select max(override_id) from boot)") fails e
+        and e.cause == :duplicate("handed_out_once")
+    }
+  })
+}
