@@ -109,3 +109,14 @@ pub fn report(machine: TestClient, boot_id: Int, outcome: Str, detail: Str = "")
   body = json.object().put("outcome", outcome).put("detail", detail).finish()
   machine.put("/boots/{boot_id}/report", body)
 }
+
+// Returns the text of each cell in a page's table, row by row, without the headings.
+pub fn cells(page: Reply) -> List<List<Text>> {
+  rows = between(page.body, "<table>", "</table>").split_text("<tr>").list()
+  rows[2..].map(row => row.split_text("<td>").list()[1..].map(without_tags))
+}
+
+fn without_tags(html: Str) -> Text {
+  text = html.split('<').map(piece => piece.cut('>').1 else piece).join("")
+  text.words().list().join(" ")
+}

@@ -1,18 +1,7 @@
 import server/scenarios { Reply }
-import ./lab { between, boot, enroll, report, set_override, signed_in, with_server }
+import ./lab { between, boot, cells, enroll, report, set_override, signed_in, with_server }
 
 with scenarios
-
-// Returns the text of each cell in a page's table, row by row, without the headings.
-fn cells(page: Reply) -> List<List<Text>> {
-  rows = between(page.body, "<table>", "</table>").split_text("<tr>").list()
-  rows[2..].map(row => row.split_text("<td>").list()[1..].map(without_tags))
-}
-
-fn without_tags(html: Str) -> Text {
-  text = html.split('<').map(piece => piece.cut('>').1 else piece).join("")
-  text.words().list().join(" ")
-}
 
 fn next_page(page: Reply) -> Text { "?after={between(page.body, "href='?after=", "'")}" }
 
