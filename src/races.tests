@@ -12,6 +12,20 @@ fn boots_with_override() -> Int {
   test_db.rows("select id from boot where override_id is not null").size
 }
 
+// A request takes 25 to 80 ms here, so the head starts put each one's commit inside the other.
+fn race<A: Owned, B: Owned>(first: concurrent fn() -> A, second: concurrent fn() -> B) -> (A, B) {
+  head_start = each(-30ms, -15ms, 0ms, 15ms, 30ms)
+  simulate(
+    only: [],
+    () => tasks.all(() => after(-head_start, first), () => after(head_start, second)),
+  )
+}
+
+fn after<T>(delay: Duration, work: concurrent fn() -> T) -> T {
+  if delay > 0ms { _ = tasks.sleep(delay) }
+  work()
+}
+
 test "of several requests at once, exactly one gets the override" {
   set_time_limit(120s)
   with_server(() => {
@@ -31,10 +45,7 @@ test "a cancel that races a boot succeeds only if the machine didn't get the ove
     admin = signed_in("admin")
     machine = enroll(admin, "rack-1", "disk")
     cancel = set_override(admin, "rack-1", "usb")
-    (canceled, booted) = simulate(
-      only: [],
-      () => tasks.all(() => submit(admin, cancel), () => boot(machine, "disk usb")),
-    )
+    (canceled, booted) = race(() => submit(admin, cancel), () => boot(machine, "disk usb"))
     expect (canceled.status(), order_of(booted)) is (303, "disk") | (409, "usb disk")
     expect not has_pending(admin, "rack-1")
   })
@@ -57,6 +68,89 @@ test "of two overrides that race each other and a boot, each accepted one is han
     expect (usb, dvd) is (303, 303) | (303, 409) | (409, 303)
     expect orders.has("usb disk") == (usb == 303) and orders.has("dvd disk") == (dvd == 303)
     expect order_of(boot(machine, "disk dvd usb")) == "disk"
+  })
+}
+
+test "a boot that races a policy edit gets its override, and all of one policy" {
+  set_time_limit(120s)
+  with_server(() => {
+    admin = signed_in("admin")
+    machine = enroll(admin, "rack-1", "disk\nnetwork")
+    _ = set_override(admin, "rack-1", "usb")
+    (edited, booted) = race(
+      () => lab.set_policy(admin, "rack-1", "network\ndvd"),
+      () => boot(machine, "disk dvd network usb"),
+    )
+    expect edited.status() == 303
+    if booted.contains("dvd") {
+      expect order_of(booted) == "usb network dvd"
+    } else {
+      expect order_of(booted) == "usb disk network"
+    }
+
+    // Neither saved its stale copy of the plan over the other's.
+    expect order_of(boot(machine, "disk dvd network usb")) == "network dvd"
+  })
+}
+
+test "a boot that races the replacing of its key takes the override only if it's answered" {
+  set_time_limit(120s)
+  with_server(() => {
+    admin = signed_in("admin")
+    replaced = enroll(admin, "rack-1", "disk")
+    _ = set_override(admin, "rack-1", "usb")
+    (key, booted) = race(() => lab.new_key(admin, "rack-1"), () => boot(replaced, "disk usb"))
+    expect boot(replaced, "disk usb").status() == 401
+    next = order_of(boot(lab.with_key(key), "disk usb"))
+    if booted.status() == 401 {
+      expect next == "usb disk"
+    } else {
+      expect order_of(booted) == "usb disk" and next == "disk"
+    }
+  })
+}
+
+// Someone with a stolen key could open a request, and hold back its body until an override is set.
+test "a request that signed in before its key was replaced can't boot or report afterward" {
+  // The transaction refuses the first. After a longer wait, the server library refuses it sooner.
+  (held_for, refusal) = each((1s, 401), (10s, 503))
+  with_server(() => {
+    admin = signed_in("admin")
+    machine = enroll(admin, "rack-1", "disk")
+    id = boot(machine, "disk").int_at("id")
+    slow = machine.with_slow_body(held_for)
+    (booted, reported, key) = tasks.all(
+      () => boot(slow, "disk usb"),
+      () => lab.report(slow, id, "failed"),
+      () => {
+        _ = tasks.sleep(100ms)
+        key = lab.new_key(admin, "rack-1")
+        _ = set_override(admin, "rack-1", "usb")
+        key
+      },
+    )
+    expect booted.status() == refusal and reported.status() == refusal
+    expect order_of(boot(lab.with_key(key), "disk usb")) == "usb disk"
+    expect lab.report(lab.with_key(key), id, "succeeded").status() == 204
+  })
+}
+
+test "of two different reports of one boot at once, one is saved whole and the other refused" {
+  set_time_limit(120s)
+  with_server(() => {
+    machine = enroll(signed_in("admin"), "rack-1", "disk")
+    id = boot(machine, "disk").int_at("id")
+    (good, bad) = race(
+      () => lab.report(machine, id, "succeeded"),
+      () => lab.report(machine, id, "failed", "no kernel"),
+    )
+    saved = test_db.rows("select outcome, detail from boot")
+    if good.status() == 204 {
+      expect bad.text_at("error") == "already_reported" and saved == [["succeeded", ""]]
+    } else {
+      expect good.text_at("error") == "already_reported" and bad.status() == 204
+      expect saved == [["failed", "no kernel"]]
+    }
   })
 }
 
