@@ -58,9 +58,10 @@ pub fn set_policy(
 }
 
 pub fn new_key(technician: TestClient, name: Str) -> Text {
-  page = submit(technician, "/machines/{name}/key", [("password", password)])
-  between(page.body, `<output id="key">`, "</output>")
+  key_in(submit(technician, "/machines/{name}/key", [("password", password)]))
 }
+
+pub fn key_in(page: Reply) -> Text { between(page.body, `<output id="key">`, "</output>") }
 
 pub fn between(text: Str, before: Str, after: Str) -> Text {
   rest = text.cut_text(before).1 else panic("the text has no {before}")
@@ -119,4 +120,8 @@ pub fn cells(page: Reply) -> List<List<Text>> {
 fn without_tags(html: Str) -> Text {
   text = html.split('<').map(piece => piece.cut('>').1 else piece).join("")
   text.words().list().join(" ")
+}
+
+pub fn boots_with_override() -> Int {
+  test_db.rows("select id from boot where override_id is not null").size
 }

@@ -1,16 +1,13 @@
-// An override among simultaneous requests, and among faults.
+// Simultaneous requests about one machine.
 import tasks
 import server/scenarios { Reply }
 import server/test_db
-import ./lab { boot, enroll, has_pending, order_of, set_override, signed_in, submit, with_server }
+import ./lab {
+  boot, boots_with_override, enroll, has_pending, order_of, set_override, signed_in, submit,
+  with_server,
+}
 
 with scenarios
-
-fn has_override(reply: Reply) -> Bool { reply.end is :status(201) and order_of(reply) != "disk" }
-
-fn boots_with_override() -> Int {
-  test_db.rows("select id from boot where override_id is not null").size
-}
 
 // A request takes 25 to 80 ms here, so the head starts put each one's commit inside the other.
 fn race<A: Owned, B: Owned>(first: concurrent fn() -> A, second: concurrent fn() -> B) -> (A, B) {
@@ -151,25 +148,5 @@ test "of two different reports of one boot at once, one is saved whole and the o
       expect good.text_at("error") == "already_reported" and bad.status() == 204
       expect saved == [["failed", "no kernel"]]
     }
-  })
-}
-
-// A reply can be lost after its boot was saved, so the machine may not see the override at all. The
-// history then shows the boot that took it.
-test "whatever fails, an override goes to exactly one recorded boot and is never seen twice" {
-  set_time_limit(5m)
-  with_server(() => {
-    admin = signed_in("admin")
-    machine = enroll(admin, "rack-1", "disk")
-    _ = set_override(admin, "rack-1", "usb")
-    during = simulate(() => tasks.map_index(2, _ => boot(machine, "disk usb")))
-
-    is_pending = has_pending(admin, "rack-1")
-    expect boots_with_override() == if is_pending { 0 } else { 1 }
-    expect during.count(has_override) <= boots_with_override()
-    if during.all(reply => reply.end is :status(201)) { expect during.count(has_override) == 1 }
-
-    expect order_of(boot(machine, "disk usb")) == if is_pending { "usb disk" } else { "disk" }
-    expect boots_with_override() == 1
   })
 }
