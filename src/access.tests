@@ -1,5 +1,6 @@
 import server/access_test { Customer }
 import server/scenarios { anonymous, as_user }
+import server/two_worlds
 import ./lab {
   boot, enroll, has_pending, hire, order_of, password, set_override, signed_in, submit, with_key,
   with_server,
@@ -21,6 +22,22 @@ test "only a machine's own key fetches or consumes its override" {
     expect order_of(boot(other, "disk installer")) == "disk"
     expect other.post("/boots", `{"machine":"rack-1","present":["installer"]}`).status() == 400
     expect order_of(boot(machine, "disk installer")) == "installer disk"
+  })
+}
+
+test "no reply tells another machine or a stranger that an override is pending" {
+  set_time_limit(120s)
+  two_worlds.run(with_server, worlds => {
+    admin = signed_in("admin")
+    (machine, other) = (enroll(admin, "rack-1", "disk"), enroll(admin, "rack-2", "disk"))
+    machines_boot = boot(machine, "disk").int_at("id")
+    _ = worlds.secretly(
+      owner: admin,
+      outsiders: [other, anonymous()],
+      () => lab.try_override(admin, "rack-1", "installer"),
+    )
+    own_boot = boot(other, "disk installer").int_at("id")
+    for id in [machines_boot, own_boot] { _ = lab.report(other, id, "failed") }
   })
 }
 

@@ -119,6 +119,7 @@ test "a boot's first report is final, and comes from its own machine" {
     expect lab.report(other, id, "succeeded").status() == 404
     expect lab.report(machine, id, "exploded").status() == 400
     expect lab.report(machine, id, "failed", "x".repeat(2_001)).status() == 400
+    expect lab.report(machine, id, "failed", "no\0kernel").status() == 400
 
     for _ in 0..2 {
       expect lab.report(machine, id, "failed", "no kernel").status() == 204

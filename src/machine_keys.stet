@@ -23,6 +23,9 @@ fn replace_key(
   name: MachineName,
   form: KeyForm,
 ) -> Response {
+  claim before api_keys_sql.revoke_device_keys(_, _, _) { members.confirm_caller returned _ }
+  claim before api_keys_sql.add(_, _, _, _, _, _, _, _, _) { members.confirm_caller returned _ }
+
   members.confirm_caller(request, technician.session, form.password, accounts)
   token = auth.new_prefixed_token("boot_")
   db.transaction(tx => {

@@ -5,6 +5,7 @@ import cores
 import error
 import settings
 import system
+import server/api_keys_sql
 import server/config
 import server/db { Db }
 import server/http
@@ -32,6 +33,10 @@ claim never uses fleet.save_boot except [fleet.start_boot]
 // Nothing starts a boot or cancels an override as a side effect.
 claim never uses fleet.start_boot except [boot_api.start_boot]
 claim never uses fleet.cancel_override except [machine_forms.cancel_override]
+
+// No other route makes or revokes a machine's key, so each takes a technician's password.
+claim never uses api_keys_sql.add except [machine_keys.replace_key]
+claim never uses api_keys_sql.revoke_device_keys except [machine_keys.replace_key]
 
 fn add_routes(edit router: http.Router<Text>) {
   // Replaying a stored reply would hand out an override a second time.
