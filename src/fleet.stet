@@ -75,6 +75,8 @@ pub fn set_override(edit tx: Tx, technician: Technician, name: MachineName, devi
 }
 
 pub fn cancel_override(edit tx: Tx, technician: Technician, name: MachineName, id: Int) {
+  claim change_plan.calls.size <= 1
+
   machine = find(edit tx, technician, name)
   change_plan(edit tx, machine.id, plan => {
     claim succeeds == ((old plan).pending?.id == some(id))
@@ -88,6 +90,7 @@ pub fn cancel_override(edit tx: Tx, technician: Technician, name: MachineName, i
 pub fn start_boot(edit tx: Tx, machine: OwnMachine, present: [Device]) -> (Int, Answer) {
   // One plan is asked once, and it's the caller's own.
   claim before change_plan(_, machine_id, _) { machine_id == machine.id }
+  claim change_plan.calls.size <= 1
   claim Plan.start_boot.calls.size <= 1
   claim if succeeds {
     any Plan.start_boot(_, seen) returned given { seen == present and given == result.1 }
@@ -218,15 +221,15 @@ fn edit_plan(
   name: MachineName,
   change: pure fn(edit Plan) fails error.Error,
 ) {
+  claim change_plan.calls.size <= 1
+
   machine = find(edit tx, technician, name)
-  change_plan(edit tx, machine.id, plan => keep_override(edit plan, change))
-}
+  change_plan(edit tx, machine.id, plan => {
+    // This is proved for each `change` that the program has, including any that's added later.
+    claim if succeeds and (old plan).pending is not none { plan.pending == (old plan).pending }
 
-// This is proved for each `change` that the program has, including any that's added later.
-fn keep_override(edit plan: Plan, change: pure fn(edit Plan) fails error.Error) {
-  claim if succeeds and (old plan).pending is not none { plan.pending == (old plan).pending }
-
-  change(edit plan)
+    change(edit plan)
+  })
 }
 
 // The machine's Plan stays locked until the transaction ends.

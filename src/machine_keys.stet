@@ -5,6 +5,7 @@ import server/auth
 import server/db
 import server/http { Form, Request, Response }
 import server/members
+import server/members_sql
 import server/verbs { Verbs }
 import ./access { Technician, accounts }
 import ./fleet { MachineName }
@@ -23,8 +24,8 @@ fn replace_key(
   name: MachineName,
   form: KeyForm,
 ) -> Response {
-  claim before api_keys_sql.revoke_device_keys(_, _, _) { members.confirm_caller returned _ }
-  claim before api_keys_sql.add(_, _, _, _, _, _, _, _, _) { members.confirm_caller returned _ }
+  claim before api_keys_sql.revoke_device_keys(_, _, _) { is_password_confirmed() }
+  claim before api_keys_sql.add(_, _, _, _, _, _, _, _, _) { is_password_confirmed() }
 
   members.confirm_caller(request, technician.session, form.password, accounts)
   token = auth.new_prefixed_token("boot_")
@@ -44,4 +45,8 @@ fn replace_key(
       <p><a href="/machines/{name}">Back to {name}</a></p>
       """,
   ).with_token("key", token)
+}
+
+spec fn is_password_confirmed() -> Bool {
+  any members.confirm_caller<members_sql.Accounts>(_, _, _, _, grace) returned _ { grace == 0s }
 }
