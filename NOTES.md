@@ -19,10 +19,11 @@
 - If an override's device is present and none of the policy's is, the order is that device alone.
 - An entry's fallback is optional, and has no fallback of its own. A policy may be empty, or repeat a device.
 - If two technicians edit one policy, the later save wins.
+- Boots are numbered across the whole lab, so a machine can tell roughly how often the others boot.
 - A boot's first report is final. Sending the same one again gets 204, and a different one gets 409. A report may come at any time, even after later boots.
-- A machine has one key, which is shown once. Making one takes the technician's password, and ends the last one. That's also how to revoke a key.
+- A machine has one key, which is shown once. Making one takes the technician's password, and ends the last one. That's also how to revoke a key. A request that's still arriving with the last one is refused too. If the page with the new key is lost, the last may have ended anyway, so make another.
 - Every technician can see and change every machine. Only an admin adds, disables or enables technicians, or sets a forgotten password, so an admin could sign in as any of them.
 - Disabling a technician doesn't end the keys that they made, or cancel their overrides.
 - Machines, accounts and boots are never deleted, and a machine can't be renamed. Its name has up to 64 lower-case letters, digits and `._-`, and begins with a letter or a digit.
-- A policy has at most 100 entries, a boot request 1,000 devices, and a report's detail 2,000 characters. A boot request that's refused, as for a badly named device, leaves the override pending.
+- A policy has at most 100 entries, a boot request 1,000 devices, and a report's detail 2,000 characters, none of them NUL. A boot request that's refused, as for a badly named device, leaves the override pending.
 - A page lists 100 machines or 20 boots, and links to the rest. Times are in UTC.

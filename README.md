@@ -50,12 +50,30 @@ The machine asks for its order, and reports on that boot by its id:
 - Answering a boot request hands out the pending override and clears it, so that the next answer comes from the policy alone.
 - Editing the policy or setting another override can't drop or replace a pending one. Canceling removes only the one that it names.
 
-Those proofs are about a machine's state in memory. Locking, loading and saving it, and copying the answer into the reply, are only tested.
+**Proved for every route,** including any that's added later (src/main.stet lists the functions that may write, and their claims are in src/fleet.stet, src/boot_api.stet and src/machine_keys.stet):
+- A change to a machine's plan only ends its override in two ways. A technician cancels that override, or that machine boots and the boot is recorded with it.
+- A boot's reply and its row in the history both have the order and the override from that machine's own plan, for the devices that it sent.
+- A key is only made or replaced after a technician's password has been checked.
 
-**Checked at run time:** the database refuses to record one override at two boots.
+**Where those proofs stop.** They follow the values as far as the server library. These are only tested:
+- Locking, loading and saving a plan, and committing it together with the boot's row.
+- That the statements which add a machine and save a report leave overrides alone.
+- Finding which machine a key or a name belongs to, and saving what a technician typed in a form.
+- Writing the reply as JSON, and reading the history back for the pages.
+
+They don't cover migrations or other programs, so someone with psql can still delete a pending override.
+
+**Checked by the compiler:** a technician and a machine have different types, so a function that takes one can't be given the other.
+
+**Checked at run time:**
+- A key is never admitted as a technician, whatever a route's options say.
+- The database refuses to record one override at two boots. It also refuses to edit a pending override, a boot's answer or its first report.
 
 **Only tested,** against Postgres:
+- For generated runs of edits, overrides, cancels, boots, reports, new keys and crashes, the replies and the machines' histories agree with a plain model.
 - Exactly one of several simultaneous requests gets an override, including when 300 machines ask two servers at once.
-- An override stays gone after a failed or unreported boot, and isn't handed out twice after a crash or a lost reply.
-- Only a machine's own key reaches its override and its boots, and only technicians reach the pages and forms.
+- A boot that races a cancel, a new override, a policy edit or a new key ends as if one came first. So do two different reports of one boot. The tests try some of the possible orders, and not all.
+- An override stays gone after a failed or unreported boot.
+- No single simulated fault, such as a crash, an outage or a lost message, loses or repeats an override. Each is tried during a boot, and while an override is set or canceled or a key is replaced. A report can be sent again after any of them.
+- Only a machine's own key reaches its override and its boots, and only technicians reach the pages and forms. No reply tells another machine or a stranger that an override is pending.
 - Reading a typed policy, the reports, the accounts, and what the pages show.
