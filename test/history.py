@@ -4,10 +4,12 @@
 This counts the rows that Postgres read, which unlike a time doesn't depend on the machine.
 """
 import os
+import random
+import re
 import subprocess
 import time
 
-from lab import call, serving, sign_in, submit
+from lab import boot, call, enroll, report, serving, sign_in, submit
 
 MACHINES = 100
 BOOTS = 20_000
@@ -30,27 +32,57 @@ def boots_read():
         """))
 
 
-def expect_few_read(what, requests):
-    before = boots_read()
-    with serving():
-        requests()
-    read = boots_read() - before
-    assert 0 < read <= MOST_READ, f"{what} read {read} rows, in a history of {BOOTS} boots"
+def draw_history(rng, busy):
+    """Returns runs of boots, oldest first, as (machine id, count). Only `busy` machines have any."""
+    ids = [1, *rng.sample(range(2, MACHINES + 1), busy - 1)]
+    ends = sorted(rng.sample(range(1, BOOTS), busy - 1)) + [BOOTS]
+    return [(id, end - start) for id, start, end in zip(ids, [0, *ends], ends)]
+
+
+def replace_history(runs):
+    inserts = "".join(
+        f"insert into boot (machine_id, present, boot_order) select {id}, '{{disk}}', '{{disk}}' "
+        f"from generate_series(1, {count});"
+        for id, count in runs
+    )
+    sql(f"truncate boot; {inserts} analyze boot")
+
+
+def requests(session, machine):
+    """Each way to reach the boots. Machine 1 has the oldest ones, and is called rack-1."""
+    def page_through(name):
+        more = re.search(r"href='(\?after=.+?)'", call("GET", f"/machines/{name}", headers=session).text)
+        if more:
+            call("GET", f"/machines/{name}{more[1]}", headers=session)
+
+    return {
+        "the first page": lambda: call("GET", "/", headers=session),
+        "two machines' pages": lambda: (page_through("rack-1"), page_through("rack-2")),
+        "a boot and its report": lambda: report(machine, boot(machine, ["disk"])["id"], ""),
+    }
 
 
 def main():
     with serving():
         session = sign_in()
-        for n in range(MACHINES):
+        machine = enroll(session, "rack-1", "disk")
+        for n in range(2, MACHINES + 1):
             submit(session, "/machines", name=f"rack-{n}", entries="disk", fallback="shell")
 
-    # One machine has been rebooting in a soak test, and the others have only just been added.
-    sql(f"""
-        insert into boot (machine_id, present, boot_order)
-        select 1, array['disk'], array['disk'] from generate_series(1, {BOOTS});
-        analyze boot
-        """)
-    expect_few_read("the first page", lambda: call("GET", "/", headers=session))
+    # With one busy machine, that has been rebooting in a soak test and the others are new.
+    rng = random.Random(1)
+    too_many = []
+    for busy in [1, 2, 3, 10, MACHINES]:
+        replace_history(draw_history(rng, busy))
+        for what, send in requests(session, machine).items():
+            before = boots_read()
+            with serving():
+                send()
+            read = boots_read() - before
+            assert read > 0, f"nothing was counted for {what}"
+            if read > MOST_READ:
+                too_many.append(f"{what} read {read} rows, with {BOOTS} boots by {busy} machines")
+    assert not too_many, "\n".join(too_many)
 
 
 main()
