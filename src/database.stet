@@ -84,5 +84,17 @@ pub Migrations is db.Schema {
       "boot",
       "old.outcome is null or (new.outcome, new.detail) is not distinct from (old.outcome, old.detail)",
     ).ignorable(),
+    // Boots are always found by their machine, so leave no index on `id` alone. Postgres would walk
+    // that through the whole lab's history to find one machine's latest.
+    db.step(
+      "create_boot_key",
+      "create unique index concurrently if not exists boot_key on boot (machine_id, id)",
+    ),
+    db.step(
+      "key_boot_by_machine",
+      "alter table boot drop constraint boot_pkey, add primary key using index boot_key",
+    ).ignorable(),
+    db.step("drop_boot_by_machine", "drop index concurrently if exists boot_by_machine")
+      .ignorable(),
   ]
 }

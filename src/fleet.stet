@@ -162,13 +162,14 @@ pub type Outcome = succeeded | failed
 pub Outcome is Json
 pub Outcome is Row
 
-data Reported is Row { id: Int, outcome: Outcome?, detail: Text }
+data Reported { machine_id: Int, id: Int, outcome: Outcome?, detail: Text }
+Reported is Row { keyed_by = ["machine_id", "id"] }
 
 // The first report is final, but may be sent again. Another machine's boot gets 404.
 pub fn report(edit tx: Tx, machine: OwnMachine, boot_id: Int, outcome: Outcome, detail: Str) {
   own_boots = Boots.rows().where("machine_id = {machine.id}")
-  saved = error.found(tx.find_for_update<Reported>(own_boots, boot_id))
-  sent = Reported { id: boot_id, outcome, detail }
+  saved = error.found(tx.one<Reported>("select * from {own_boots} where id = {boot_id} for update"))
+  sent = Reported { machine_id: machine.id, id: boot_id, outcome, detail }
   if saved == sent { return }
   if saved.outcome is not none {
     fail error.conflict("That boot already has a different report.", code: "already_reported")
