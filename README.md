@@ -52,11 +52,13 @@ The machine asks for its order, and reports on that boot by its id:
 
 **Proved for every route,** including any that's added later (src/main.stet lists the functions that may write, and their claims are in src/fleet.stet, src/boot_api.stet and src/machine_keys.stet):
 - A change to a machine's plan only ends its override in two ways. A technician cancels that override, or that machine boots and the boot is recorded with it.
+- Setting or canceling an override only succeeds if a plan took that device, or gave up that override.
 - A boot's reply and its row in the history both have the order and the override from that machine's own plan, for the devices that it sent.
 - A key is only made or replaced after a technician's password has been checked.
 
-**Where those proofs stop.** They follow the values as far as the server library. These are only tested:
-- Locking, loading and saving a plan, and committing it together with the boot's row.
+**Where those proofs stop.** These are only tested:
+- Locking and loading a plan, saving it just as the change left it, and committing it together with the boot's row.
+- That only the cancel form asks for a cancel, and only `POST /boots` for a boot.
 - That the statements which add a machine and save a report leave overrides alone.
 - Finding which machine a key or a name belongs to, and saving what a technician typed in a form.
 - Writing the reply as JSON, and reading the history back for the pages.

@@ -3,7 +3,7 @@
 import error
 import json { Json }
 import sql { Row }
-import server/db { Page, PageRequest, Tx }
+import server/db { Db, Page, PageRequest, Tx }
 import server/db_group
 import server/members_sql
 import server/tables
@@ -69,6 +69,10 @@ pub fn set_policy(edit tx: Tx, technician: Technician, name: MachineName, policy
 }
 
 pub fn set_override(edit tx: Tx, technician: Technician, name: MachineName, device: Device) {
+  claim if succeeds {
+    any Plan.set_override(_, set) returned _ { set.device == device }
+  }
+
   id = db_group.next_id(edit tx, "pending_override (id)")
   override = Override { id, device, set_by: technician.session.id }
   edit_plan(edit tx, technician, name, plan => plan.set_override(override))
@@ -76,6 +80,9 @@ pub fn set_override(edit tx: Tx, technician: Technician, name: MachineName, devi
 
 pub fn cancel_override(edit tx: Tx, technician: Technician, name: MachineName, id: Int) {
   claim change_plan.calls.size <= 1
+  claim if succeeds {
+    any Plan.cancel_override(_, named) returned _ { named == id }
+  }
 
   machine = find(edit tx, technician, name)
   change_plan(edit tx, machine.id, plan => {
@@ -154,6 +161,8 @@ spec fn records(boot: NewBoot, machine_id: Int, present: [Device], answer: Answe
 
 fn save_boot(edit tx: Tx, boot: NewBoot) {
   claim any Tx.insert<Boots, sql.Everyone, NewBoot>(_, _, row) returned _ { row == boot }
+  claim Tx.insert.calls.size <= 1
+  claim never uses Db.write except [Tx.insert]
 
   tx.insert(Boots.rows(), boot)
 }
@@ -239,6 +248,11 @@ fn change_plan<T: Owned>(
   machine_id: Int,
   change: pure fn(edit Plan) -> T fails error.Error,
 ) -> T {
+  // It updates that machine's plan alone, and writes nothing else.
+  claim never uses Db.write except [db_group.update]
+  claim db_group.update.calls.size <= 1
+  claim before db_group.key(values) { values == ["{machine_id}"] }
+
   key = db_group.key(["{machine_id}"])
   db_group.update(edit tx, key, Plan.unloaded(), Plan.tables, _ => true, change).0
 }

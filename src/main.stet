@@ -30,7 +30,8 @@ claim never uses Db.write except [fleet.change_plan, fleet.save_boot, fleet.add,
 claim never uses fleet.change_plan except [fleet.start_boot, fleet.cancel_override, fleet.edit_plan]
 claim never uses fleet.save_boot except [fleet.start_boot]
 
-// Nothing starts a boot or cancels an override as a side effect.
+// One handler starts a boot, and one cancels an override. These don't stop another handler in the
+// same module from calling it.
 claim never uses fleet.start_boot except [boot_api.start_boot]
 claim never uses fleet.cancel_override except [machine_forms.cancel_override]
 
