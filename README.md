@@ -28,7 +28,7 @@ A technician would use the pages, but a script can post the same forms:
     curl -c cookies $URL/login -d name=admin -d password=choose-a-long-one
     curl -b cookies $URL/machines -d name=rack-1 -d fallback=shell --data-urlencode $'entries=usb else disk\nnetwork'
     curl -b cookies $URL/machines/rack-1/override -d device=installer
-    KEY=$(curl -b cookies $URL/machines/rack-1/key -d password=choose-a-long-one | grep -o 'boot_[^<]*')
+    KEY=$(curl -b cookies $URL/machines/rack-1/key -d password=choose-a-long-one | sed -n 's/.*id="key">\([^<]*\).*/\1/p')
 
 The machine asks for its order, and reports on that boot by its id:
 
