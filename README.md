@@ -78,4 +78,5 @@ They don't cover migrations or other programs, so someone with psql can still de
 - An override stays gone after a failed or unreported boot.
 - No single simulated fault, such as a crash, an outage or a lost message, loses or repeats an override. Each is tried during a boot, and while an override is set or canceled or a key is replaced. A report can be sent again after any of them.
 - Only a machine's own key reaches its override and its boots, and only technicians reach the pages and forms. No reply tells another machine or a stranger that an override is pending.
+- A page, a boot or a report reads at most 200 rows of a history of 20,000 boots, whether one machine has them all or many share them.
 - Reading a typed policy, the reports, the accounts, and what the pages show.
