@@ -1,15 +1,10 @@
 # Notes
 
 ## Open questions about the spec
-- **What if an override's device is absent at the next boot?** The spec says both that an override is handed out at exactly one request, and that an order lists only present devices. Here the next request always uses it up. The reply names it as not applied, the order leaves it out, and the machine's page says so. If it waited instead, it could reimage a machine weeks later, when somebody happens to plug in a stick.
-- **Where does an entry's fallback go in "policy order"?** Here it takes the absent device's place. So without a stick, `usb else disk`, `network`, `disk` gives disk and then network.
-- **What if the machine's declared fallback is absent too?** It's still the answer, since the spec rules out an empty list. That's the only time an order has a device that wasn't reported.
 - **Should it be possible to remove an admin?** Here nobody can disable one or set their password, not even a second admin, and changing `ADMIN_NAME` or `ADMIN_PASSWORD` doesn't either. So an admin who leaves the lab keeps full access, until someone edits the database. The alternative is for each newly named admin to outrank the earlier ones.
 - **Should one oddly named device cost a machine its boot order?** Here `["disk", "SanDisk Ultra"]` gets 400 and no order, although disk is present, and no page shows that the machine asked. The alternative is to skip names that no policy could list, but then a machine that reports `USB` silently misses its policy's `usb`.
-- **Should a request use up an override once its machine has hung up?** Here it does. If the database stalls, a machine that times out and asks again gets its ordinary order, and isn't reimaged. The alternative is to cancel a request whose machine has gone, which would make that rarer but not impossible.
 - **Is a form that's sent again a new override?** Here it is, if the machine has booted in between, even with the same idempotency key. So a script that retries after a lost reply can reimage a machine twice. The alternative is to honor those keys on the technicians' forms.
 - **Should saving an outdated policy form be refused?** Here the later save wins with no warning, so changing the fallback on an old page undoes a colleague's new entries. The alternative is a 409.
-- **How long should boots be kept?** Here it's for ever, with no limit for a machine. One that sends the largest requests in a loop adds about 6 MB a second, and a full database would stop every machine's boots. The alternative is to keep only each machine's latest.
 
 ## Rules that must always hold
 1. An override is handed out at exactly one boot request, even if several arrive at once. It's gone afterward, whether that boot succeeds, fails or never reports back.
@@ -21,15 +16,20 @@
 
 ## Other rules
 - Every boot request is a new boot, even a retry with the same idempotency key. So if the reply that had the override is lost, the machine doesn't get it again. Its page shows the boot that took it, with no report.
+- A request uses up the override even if its machine has hung up. So if the database stalls, a machine that times out and asks again gets its ordinary order.
+- An override whose device is absent is used up too. The reply names it as not applied, the order leaves it out, and the machine's page says so.
 - A machine has at most one pending override. Setting a second gets 409, and so does canceling one that's no longer pending.
 - If an override's device is present and none of the policy's is, the order is that device alone.
 - An entry's fallback is optional, and has no fallback of its own. A policy may be empty, or repeat a device.
+- An entry's fallback takes the absent device's place. So without a stick, `usb else disk`, `network`, `disk` gives disk and then network.
+- The declared fallback is given even if it's absent. That's the only time an order has a device that wasn't reported.
+- Boots are kept for ever, with no limit for a machine.
 - Boots are numbered across the whole lab, so a machine can tell roughly how often the others boot.
 - A boot's first report is final. Sending the same one again gets 204, and a different one gets 409. A report may come at any time, even after later boots.
 - A machine has one key, which is shown once. Making one takes the technician's password, and ends the last one. That's also how to revoke a key. A request that's still arriving with the last one is refused too. If the page with the new key is lost, the last may have ended anyway, so make another. Reloading that page and resending its form also makes another, which ends the one that it showed.
 - Every technician can see and change every machine. Only an admin adds, disables or enables technicians, or sets a forgotten password, so an admin could sign in as any of them.
 - Disabling a technician doesn't end the keys that they made, or cancel their overrides.
-- Machines, accounts and boots are never deleted, and a machine can't be renamed. Its name has up to 64 lower-case letters, digits and `._-`, and begins with a letter or a digit.
+- Machines and accounts are never deleted, and a machine can't be renamed. Its name has up to 64 lower-case letters, digits and `._-`, and begins with a letter or a digit.
 - A policy has at most 100 entries, a boot request 1,000 devices, and a report's detail 2,000 characters, none of them NUL. A boot request that's refused, as for a badly named device, leaves the override pending.
 - A page lists 100 machines or 20 boots, and links to the rest. Times are in UTC.
 - `/healthz` says that the server is running, even while its database is down.

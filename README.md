@@ -18,6 +18,8 @@ For a real lab, build with `stet release`, and run the program in out/ behind a 
 | `HOST`, `PORT` | Where to listen, by default 127.0.0.1 and 8080 |
 | `HOSTS`, `STET_BEHIND_PROXY` | The site's host names, and `https` if it's behind such a proxy |
 
+**Nothing limits the size of the boots' history,** so watch the database's disk. A machine that sends the largest requests in a loop adds about 6 MB a second, and a full database stops every machine's boots. Making a new key for that machine shuts it out.
+
 ## Using it
 
 A policy has a device on each line, as in `network`, or `usb else disk` for one with a fallback. The machine also has a declared fallback, for when none of those is present. Device names are your own: up to 64 lower-case letters, digits and `._:-`.
