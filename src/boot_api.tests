@@ -54,6 +54,39 @@ test "an override is shown until its machine's next boot, which alone gets it" {
   })
 }
 
+test "oddly named devices are ignored, and the history shows them" {
+  with_server(() => {
+    admin = signed_in("admin")
+    machine = enroll(admin, "rack-1", "usb else disk\nnetwork")
+    _ = set_override(admin, "rack-1", "installer")
+    first = machine.post("/boots", `{"present": ["disk", "SanDisk Ultra", "USB", "installer"]}`)
+    expect order_of(first) == "installer disk"
+    expect first.json_at("override") == `{"device":"installer","applied":true}`
+
+    second = machine.post("/boots", `{"present": ["", "a\u0000b", "<b>x</b>"]}`)
+    expect order_of(second) == "shell" and second.json_at("override") == "null"
+    expect lab.cells(admin.get("/machines/rack-1")).map(row => copy row[1]) == [
+      "Ignored: “”, “a?b”, “&lt;b&gt;x&lt;/b&gt;”",
+      "disk, installer Ignored: “SanDisk Ultra”, “USB”",
+    ]
+  })
+}
+
+test "anything but a list of up to 1,000 strings is refused, and leaves the override pending" {
+  with_server(() => {
+    admin = signed_in("admin")
+    machine = enroll(admin, "rack-1", "disk")
+    _ = set_override(admin, "rack-1", "usb")
+    for present in [`["disk", 7]`, `["disk", null]`, `[["disk"]]`, `[{}]`, `"disk"`, "null"] {
+      expect machine.post("/boots", "\{\"present\": {present}}").status() == 400
+    }
+
+    expect boot(machine, "usb {"USB ".repeat(1_000)}").status() == 400
+    expect has_pending(admin, "rack-1") and admin.get("/machines/rack-1").contains("No boots yet.")
+    expect order_of(boot(machine, "usb {"USB ".repeat(999)}")) == "usb"
+  })
+}
+
 test "an override whose device is absent is handed out as not applied" {
   with_server(() => {
     admin = signed_in("admin")
