@@ -1,3 +1,4 @@
+import json
 import server/scenarios { anonymous, kill, start, wait }
 import server/test_db
 import ./lab { boot, enroll, has_pending, order_of, set_override, signed_in, submit, with_server }
@@ -69,6 +70,35 @@ test "oddly named devices are ignored, and the history shows them" {
       "Ignored: “”, “a?b”, “&lt;b&gt;x&lt;/b&gt;”",
       "disk, installer Ignored: “SanDisk Ultra”, “USB”",
     ]
+  })
+}
+
+// Each way to write a string in JSON. An escape may be a NUL, or half of a surrogate pair.
+type Piece = text(Text) | escape(u16) | half_a_pair(u8) | long_run(Char)
+type Pieces = List<Piece> where it.size <= 3
+type Names = List<Pieces> where it.size <= 15
+
+fn Piece.in_json(self) -> Text {
+  quoted = match self {
+    :text(text) => json.quote(text)
+    :escape(unit) => "\"\\u{Int(unit).hex(4)}\""
+    :half_a_pair(at) => "\"\\u{(0xd800 + 8 * Int(at)).hex(4)}\""
+    :long_run(char) => json.quote("{char}".repeat(10_000))
+  }
+
+  quoted[1..quoted.size - 1]
+}
+
+test "whatever else a machine calls its devices, it gets the same answer" (names: Names) {
+  set_time_limit(120s)
+  strings = names.map(pieces => "\"{pieces.map(piece => piece.in_json()).join("")}\"")
+  present = ([`"drive-1"`] + strings + [`"stick-1"`]).join(",")
+  with_server(() => {
+    admin = signed_in("admin")
+    machine = enroll(admin, "rack-1", "drive-2 else drive-1")
+    _ = set_override(admin, "rack-1", "stick-1")
+    expect order_of(machine.post("/boots", "\{\"present\":[{present}]}")) == "stick-1 drive-1"
+    expect not has_pending(admin, "rack-1") and lab.boots_with_override() == 1
   })
 }
 

@@ -80,8 +80,11 @@ pub fn enroll(technician: TestClient, name: Str, entries: Str) -> TestClient {
 
 // `present` has spaces between the devices.
 pub fn boot(machine: TestClient, present: Str) -> Reply {
-  devices: List<Text> = present.words().map(word => "{word}")
-  machine.post("/boots", json.object().put("present", devices).finish())
+  boot_with(machine, present.words().map(word => "{word}"))
+}
+
+pub fn boot_with(machine: TestClient, names: List<Text>) -> Reply {
+  machine.post("/boots", json.object().put("present", names).finish())
 }
 
 pub fn order_of(reply: Reply) -> Text {

@@ -13,7 +13,24 @@ type Outcome = succeeded | failed
 
 data Entry { device: Device, fallback: Device? }
 type Entries = List<Entry> where it.size <= 4
-type Present = List<Device> where it.size <= 4
+type Present = List<Name> where it.size <= 5
+
+// What a machine calls one of its devices. No policy could list an odd name.
+type Name = plain(Device) | odd(Odd)
+
+table Odd  | sent: Str | shown: Str {
+  capitals | "USB"     | "USB"
+  spaced   | "disk "   | "disk "
+  empty    | ""        | ""
+  control  | "usb\0"   | "usb?"
+}
+
+fn Name.sent(self) -> Text {
+  match self {
+    :plain(device) => device.name
+    :odd(odd) => odd.sent
+  }
+}
 
 // A `u8` picks one of the overrides or boots so far, counting back from the latest.
 type Step =
@@ -41,6 +58,7 @@ data Boot {
   id: Int,
   rack: Rack,
   present: List<Device>,
+  ignored: List<Odd>,
   order: List<Text>,
   override: Device?,
   outcome: Outcome? = none,
@@ -98,10 +116,18 @@ fn Model.cancel(edit self, rack: Rack, pick: u8) {
   if is_pending { @machines[Int(rack)].pending = none }
 }
 
-fn Model.boot(edit self, rack: Rack, present: [Device]) {
+fn Model.boot(edit self, rack: Rack, names: [Name]) {
+  var present = List<Device>(), ignored = List<Odd>()
+  for name in names {
+    match name {
+      :plain(device) => present.push(device)
+      :odd(odd) => ignored.push(odd)
+    }
+  }
+
   edit machine = @machines[Int(rack)]
   (order, override) = (machine.order(present), machine.pending?.device)
-  reply = boot(machine.client, present.map(device => device.name).join(" "))
+  reply = lab.boot_with(machine.client, names.map(name => name.sent()))
   expect reply.status() == 201 and reply.json_at("order") == json.encode(order)
   expect reply.json_at("override") == match override {
     some(device) =>
@@ -110,7 +136,7 @@ fn Model.boot(edit self, rack: Rack, present: [Device]) {
   }
 
   machine.pending = none
-  @boots.push(Boot { id: reply.int_at("id"), rack, present: copy present, order, override })
+  @boots.push(Boot { id: reply.int_at("id"), rack, present, ignored, order, override })
 }
 
 fn Model.report(edit self, rack: Rack, pick: u8, outcome: Outcome) {
@@ -150,7 +176,12 @@ fn Boot.row(self) -> List<Text> {
     none => "No report"
   }
 
-  [@present.map(device => device.name).join(", "), @order.join(", "), override, outcome]
+  var devices = @present.map(device => device.name).join(", ")
+  if not @ignored.is_empty() {
+    devices.add(" Ignored: {@ignored.map(odd => "“{odd.shown}”").join(", ")}")
+  }
+
+  [copy devices.trim(), @order.join(", "), override, outcome]
 }
 
 fn Model.check_page(self, rack: Rack) {
@@ -188,7 +219,10 @@ test "every reply and both machines' pages agree with the model" (steps: Steps) 
     }
 
     // Whatever the steps left is handed out, to its own machine.
-    for rack in Rack.all { model.boot(rack, Device.all) }
+    for rack in Rack.all {
+      model.boot(rack, Device.all.map(device => Name.plain(device)))
+    }
+
     for rack in Rack.all { model.check_page(rack) }
   })
 }
