@@ -2,7 +2,7 @@
 
 ## Open questions about the spec
 - **Should it be possible to remove an admin?** Here nobody can disable one or set their password, not even a second admin, and changing `ADMIN_NAME` or `ADMIN_PASSWORD` doesn't either. So an admin who leaves the lab keeps full access, until someone edits the database. The alternative is for each newly named admin to outrank the earlier ones.
-- **Should one oddly named device cost a machine its boot order?** Here `["disk", "SanDisk Ultra"]` gets 400 and no order, although disk is present, and no page shows that the machine asked. The alternative is to skip names that no policy could list, but then a machine that reports `USB` silently misses its policy's `usb`.
+- **How long may a boot request be?** An oddly named device must never cost a machine its order, but a request needs some limit. Here it's 4 MiB, which fits 1,000 names of about 4,000 bytes, and a longer one gets 413. A request that isn't JSON gets 400, as when a name has raw bytes that aren't UTF-8.
 - **Is a form that's sent again a new override?** Here it is, if the machine has booted in between, even with the same idempotency key. So a script that retries after a lost reply can reimage a machine twice. The alternative is to honor those keys on the technicians' forms.
 - **Should saving an outdated policy form be refused?** Here the later save wins with no warning, so changing the fallback on an old page undoes a colleague's new entries. The alternative is a 409.
 
@@ -13,6 +13,7 @@
 4. A machine is never left with nothing to boot. If no listed device is present, the answer is its declared fallback.
 5. Only a machine's own key can fetch or consume its override, or report on its boots.
 6. Only a signed-in technician can see the pages, edit a policy or set an override.
+7. An oddly named device never costs a machine its boot order, or changes it.
 
 ## Other rules
 - Every boot request is a new boot, even a retry with the same idempotency key. So if the reply that had the override is lost, the machine doesn't get it again. Its page shows the boot that took it, with no report.
@@ -23,6 +24,7 @@
 - An entry's fallback is optional, and has no fallback of its own. A policy may be empty, or repeat a device.
 - An entry's fallback takes the absent device's place. So without a stick, `usb else disk`, `network`, `disk` gives disk and then network.
 - The declared fallback is given even if it's absent. That's the only time an order has a device that wasn't reported.
+- A boot's history shows the first ten ignored names, and how many more there were. Each is cut to 64 characters, with `?` for a control character and `�` for half of a surrogate pair.
 - Boots are kept for ever, with no limit for a machine.
 - Boots are numbered across the whole lab, so a machine can tell roughly how often the others boot.
 - A boot's first report is final. Sending the same one again gets 204, and a different one gets 409. A report may come at any time, even after later boots.
@@ -30,6 +32,6 @@
 - Every technician can see and change every machine. Only an admin adds, disables or enables technicians, or sets a forgotten password, so an admin could sign in as any of them.
 - Disabling a technician doesn't end the keys that they made, or cancel their overrides.
 - Machines and accounts are never deleted, and a machine can't be renamed. Its name has up to 64 lower-case letters, digits and `._-`, and begins with a letter or a digit.
-- A policy has at most 100 entries, a boot request 1,000 devices, and a report's detail 2,000 characters, none of them NUL. A boot request that's refused, as for a badly named device, leaves the override pending.
+- A policy has at most 100 entries, a boot request 1,000 names, and a report's detail 2,000 characters, none of them NUL. A boot request that's refused, as for anything but a list of strings, leaves the override pending.
 - A page lists 100 machines or 20 boots, and links to the rest. Times are in UTC.
 - `/healthz` says that the server is running, even while its database is down.

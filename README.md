@@ -22,7 +22,7 @@ For a real lab, build with `stet release`, and run the program in out/ behind a 
 
 ## Using it
 
-A policy has a device on each line, as in `network`, or `usb else disk` for one with a fallback. The machine also has a declared fallback, for when none of those is present. Device names are your own: up to 64 lower-case letters, digits and `._:-`.
+A policy has a device on each line, as in `network`, or `usb else disk` for one with a fallback. The machine also has a declared fallback, for when none of those is present. Device names are your own: up to 64 lower-case letters, digits and `._:-`. Any other name that a machine reports, such as `USB` or `SanDisk Ultra`, is ignored, and its page shows that with the boot.
 
 A technician would use the pages, but a script can post the same forms:
 

@@ -7,19 +7,30 @@ import ./access { KeyHolder }
 import ./fleet { Outcome }
 import ./plan { Answer }
 import ./policy { Device }
+import ./presence { Presence }
+
+// Ignored names can be far longer than a device's.
+const long_names = http.Options { max_body: 4 << 20, cpu: 1s }
 
 pub fn add_routes(edit router: http.Router<Text>) {
   router.with(http.Options { caller_kinds: ["device"] }, group => {
-    group.change("POST /boots", start_boot)
+    group.with(long_names, boots => boots.change("POST /boots", start_boot))
     group.change("PUT /boots/:id/report", report)
   })
 }
 
 pub fn has_path(path: Str) -> Bool { path == "/boots" or path.starts_with("/boots/") }
 
-type Present = List<Device> where it.size <= 1_000, "can have at most 1,000 devices"
+// Any JSON string. Reading it as Text would refuse one that has half of a surrogate pair.
+type Name = json.RawJson where json.unquote(it.text()) is not none, "must be a string"
+type Present = List<Name> where it.size <= 1_000, "can have at most 1,000 devices"
 
 data BootRequest is Json { present: Present }
+
+fn BootRequest.names(self) -> List<Text> {
+  @present.map(name => json.unquote(name.text()) else panic("a Name is a string"))
+}
+
 data BootReply { id: Int, order: List<Device>, override: HandedOut? }
 BootReply is Json { writes_null = true }
 
@@ -30,13 +41,13 @@ fn start_boot(caller: KeyHolder, edit tx: Tx, request: BootRequest) -> Created<B
   // The reply is the answer to one boot, for the devices that the machine sent.
   claim fleet.start_boot.calls.size <= 1
   claim if succeeds {
-    any fleet.start_boot(_, _, present) returned boot {
-      present == request.present and tells(result.value, boot.0, boot.1)
+    any fleet.start_boot(_, _, presence) returned boot {
+      presence == Presence.of(request.names()) and tells(result.value, boot.0, boot.1)
     }
   }
 
   machine = access.own_machine(edit tx, caller)
-  (id, answer) = fleet.start_boot(edit tx, machine, request.present)
+  (id, answer) = fleet.start_boot(edit tx, machine, Presence.of(request.names()))
   override =
     answer.override.map(taken => HandedOut { device: taken.device, applied: answer.is_applied })
   Created(BootReply { id, order: answer.order, override })

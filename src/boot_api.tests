@@ -25,7 +25,7 @@ test "a machine is refused in JSON" {
   with_server(() => {
     machine = enroll(signed_in("admin"), "rack-1", "disk")
     expect boot(anonymous(), "disk").text_at("error") == "bad_key"
-    expect boot(machine, "USB").text_at("field") == "present[0]"
+    expect machine.post("/boots", `{"present": ["disk", 7]}`).text_at("field") == "present[1]"
     expect machine.post("/boots", "\{}").text_at("field") == "present"
     expect boot(machine, "disk ".repeat(1_001)).status() == 400
     expect machine.get("/boots").status() == 405
@@ -41,7 +41,7 @@ test "an override is shown until its machine's next boot, which alone gets it" {
 
     // Neither another machine, a refused request nor a new policy disturbs it.
     expect order_of(boot(other, "disk installer")) == "disk"
-    expect boot(machine, "USB").status() == 400
+    expect machine.post("/boots", `{"present": [7]}`).status() == 400
     _ = lab.set_policy(admin, "rack-1", "network\ndisk")
     expect has_pending(admin, "rack-1") and not has_pending(admin, "rack-2")
 
@@ -102,6 +102,17 @@ test "whatever else a machine calls its devices, it gets the same answer" (names
   })
 }
 
+test "half of a surrogate pair, or a very long name, is ignored like any other" {
+  with_server(() => {
+    admin = signed_in("admin")
+    machine = enroll(admin, "rack-1", "disk")
+    expect order_of(machine.post("/boots", `{"present": ["a\udcff", "d\u0069sk"]}`)) == "disk"
+    expect order_of(boot(machine, "disk {"x".repeat(200_000)}")) == "disk"
+    expect lab.cells(admin.get("/machines/rack-1")).map(row => copy row[1])
+      == ["disk Ignored: “{"x".repeat(64)}”", "disk Ignored: “a\u{fffd}”"]
+  })
+}
+
 test "anything but a list of up to 1,000 strings is refused, and leaves the override pending" {
   with_server(() => {
     admin = signed_in("admin")
@@ -114,6 +125,8 @@ test "anything but a list of up to 1,000 strings is refused, and leaves the over
     expect boot(machine, "usb {"USB ".repeat(1_000)}").status() == 400
     expect has_pending(admin, "rack-1") and admin.get("/machines/rack-1").contains("No boots yet.")
     expect order_of(boot(machine, "usb {"USB ".repeat(999)}")) == "usb"
+    expect lab.cells(admin.get("/machines/rack-1"))[0][1]
+      == "usb Ignored: {"“USB”, ".repeat(9)}“USB” and 989 more"
   })
 }
 

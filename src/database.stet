@@ -96,5 +96,18 @@ pub Migrations is db.Schema {
     ).ignorable(),
     db.step("drop_boot_by_machine", "drop index concurrently if exists boot_by_machine")
       .ignorable(),
+    db.step(
+      "add_boot_ignored",
+      """
+        alter table boot
+          add column ignored text[] not null default array[]::text[],
+          add column more_ignored integer not null default 0
+        """,
+    ).ignorable(),
+    db_rules.on_update(
+      "ignored_is_final",
+      "boot",
+      "new.ignored = old.ignored and new.more_ignored = old.more_ignored",
+    ).ignorable(),
   ]
 }

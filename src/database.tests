@@ -28,6 +28,8 @@ test "no statement can alter a pending override, a boot's answer or its first re
     expect breaks("boot_is_final", "update boot set machine_id = 2")
     expect breaks("boot_is_final", "update boot set override_id = null")
     expect breaks("boot_is_final", "update boot set boot_order = array['dvd']")
+    expect breaks("ignored_is_final", "update boot set ignored = array['USB']")
+    expect breaks("ignored_is_final", "update boot set more_ignored = 1")
     expect breaks("report_is_final", "update boot set outcome = null")
     expect breaks("report_is_final", "update boot set detail = ''")
     expect order_of(boot(machine, "disk dvd")) == "dvd disk"

@@ -10,6 +10,7 @@ import server/tables
 import ./access { OwnMachine, Technician }
 import ./plan { Answer, Override, Plan }
 import ./policy { Device, Policy }
+import ./presence { Presence }
 
 type Machines {}
 Machines is tables.Shared { name = "machine" }
@@ -94,36 +95,38 @@ pub fn cancel_override(edit tx: Tx, technician: Technician, name: MachineName, i
 }
 
 // Consumes any override and records the boot. Returns the boot's id too.
-pub fn start_boot(edit tx: Tx, machine: OwnMachine, present: [Device]) -> (Int, Answer) {
+pub fn start_boot(edit tx: Tx, machine: OwnMachine, presence: Presence) -> (Int, Answer) {
   // One plan is asked once, and it's the caller's own.
   claim before change_plan(_, machine_id, _) { machine_id == machine.id }
   claim change_plan.calls.size <= 1
   claim Plan.start_boot.calls.size <= 1
   claim if succeeds {
-    any Plan.start_boot(_, seen) returned given { seen == present and given == result.1 }
+    any Plan.start_boot(_, seen) returned given { seen == presence.devices and given == result.1 }
   }
 
   // The history gets one boot, which is that machine's and has that answer.
   claim save_boot.calls.size <= 1
   claim if succeeds {
     any save_boot(_, boot) returned _ {
-      boot.id == result.0 and records(boot, machine.id, present, result.1)
+      boot.id == result.0 and records(boot, machine.id, presence, result.1)
     }
   }
 
   answer = change_plan(edit tx, machine.id, plan => {
     claim succeeds and result.override == (old plan).pending and plan.pending is none
     claim succeeds
-      and result.order == (old plan).policy().boot_order(result.override?.device, present)
+      and result.order == (old plan).policy().boot_order(result.override?.device, presence.devices)
 
-    plan.start_boot(present)
+    plan.start_boot(presence.devices)
   })
 
   id = db_group.next_id(edit tx, "boot (id)")
   save_boot(edit tx, NewBoot {
     id,
     machine_id: machine.id,
-    present: copy present,
+    present: presence.devices,
+    ignored: presence.ignored,
+    more_ignored: presence.more_ignored,
     boot_order: answer.order,
     override_id: answer.override?.id,
     override_device: answer.override?.device,
@@ -138,6 +141,8 @@ data NewBoot is Row {
   id: Int,
   machine_id: Int,
   present: List<Device>,
+  ignored: List<Text>,
+  more_ignored: Int,
   boot_order: List<Device>,
   override_id: Int?,
   override_device: Device?,
@@ -145,9 +150,11 @@ data NewBoot is Row {
   is_override_applied: Bool,
 }
 
-spec fn records(boot: NewBoot, machine_id: Int, present: [Device], answer: Answer) -> Bool {
+spec fn records(boot: NewBoot, machine_id: Int, presence: Presence, answer: Answer) -> Bool {
   boot.machine_id == machine_id
-    and boot.present == present
+    and boot.present == presence.devices
+    and boot.ignored == presence.ignored
+    and boot.more_ignored == presence.more_ignored
     and boot.boot_order == answer.order
     and boot.is_override_applied == answer.is_applied
     and match answer.override {
@@ -192,6 +199,8 @@ pub data Boot is Row {
   machine_id: Int,
   asked_at: Moment,
   present: List<Text>,
+  ignored: List<Text>,
+  more_ignored: Int,
   boot_order: List<Text>,
   override_device: Text?,
   override_set_by: Text?,  // a technician's name
@@ -202,7 +211,7 @@ pub data Boot is Row {
 
 fn all_boots() -> sql.Rows<Boot> {
   """
-    select boot.id, machine_id, asked_at, present, boot_order, override_device,
+    select boot.id, machine_id, asked_at, present, ignored, more_ignored, boot_order, override_device,
       setter.name as override_set_by, is_override_applied, outcome, detail
     from {Boots.rows()}
     left join {members_sql.member_names()} setter on setter.id = boot.override_set_by

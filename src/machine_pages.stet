@@ -140,12 +140,25 @@ fn history_row(boot: Boot) -> Html {
   """
     <tr>
       <td>{layout.time(boot.asked_at)}</td>
-      <td>{boot.present.join(", ")}</td>
+      <td>{boot.present.join(", ")}{ignored_names(boot)}</td>
       <td>{boot.boot_order.join(", ")}</td>
       <td>{consumed_override(boot)}</td>
       <td>{outcome(boot)} <small>{boot.detail}</small></td>
     </tr>
     """
+}
+
+// The quotes show an empty name, and <bdi> keeps one from reversing the text around it.
+fn ignored_names(boot: Boot) -> Html {
+  if boot.ignored.is_empty() { return "" }
+  var names = List<Html>()
+  for name in boot.ignored {
+    separator: Str = if names.is_empty() { "" } else { ", " }
+    names.push("{separator}“<bdi>{name}</bdi>”")
+  }
+
+  more: Html = if boot.more_ignored > 0 { " and {boot.more_ignored} more" } else { "" }
+  " <div><small>Ignored: {names}{more}</small></div>"
 }
 
 fn consumed_override(boot: Boot) -> Html {

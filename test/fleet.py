@@ -49,11 +49,21 @@ def send_the_largest(session):
     print(f"the largest pages took {time.monotonic() - began:.2f} s")
 
 
+def send_the_longest_names(session):
+    machine = enroll(session, "odd", "disk")
+    for name in ["X" * 4190, "\U0001F4A5" * 349, "\0" * 698]:  # Each nearly fills 4 MiB.
+        began = time.monotonic()
+        assert boot(machine, [name] * 999 + ["disk"])["order"] == ["disk"]
+        print(f"a boot with the longest names took {time.monotonic() - began:.2f} s")
+    assert call("GET", "/machines/odd", headers=session).text.count(" and 989 more") == 3
+
+
 def main():
     with serving(PORTS[0]), serving(PORTS[1]):
         session = sign_in()
         power_on_the_lab(session)
         send_the_largest(session)
+        send_the_longest_names(session)
 
 
 main()
