@@ -96,6 +96,10 @@ pub fn try_override(technician: TestClient, name: Str, device: Str) -> Reply {
   submit(technician, "/machines/{name}/override", [("device", device)])
 }
 
+pub fn keyed(technician: TestClient, idempotency_key: Str) -> TestClient {
+  technician.with_header("idempotency-key", idempotency_key)
+}
+
 // Sets an override, and returns the path that cancels it.
 pub fn set_override(technician: TestClient, name: Str, device: Str) -> Text {
   expect redirects_to(try_override(technician, name, device), "/machines/{name}")

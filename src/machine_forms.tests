@@ -1,5 +1,8 @@
-import server/scenarios { Reply, TestClient }
-import ./lab { redirects_to, signed_in, submit, with_server }
+import server/scenarios { Reply, TestClient, start }
+import ./lab {
+  boot, enroll, has_pending, keyed, order_of, redirects_to, signed_in, submit, try_override,
+  with_server,
+}
 
 with scenarios
 
@@ -41,5 +44,41 @@ test "a bad name or policy is refused, and changes nothing" {
     expect lab.set_policy(admin, "rack-2", "disk").status() == 404
     expect admin.get("/machines/rack-2").status() == 404
     expect admin.get("/").body == before
+  })
+}
+
+test "a repeated idempotency key sets nothing, even after the boot and a restart" {
+  with_server(() => {
+    admin = signed_in("admin")
+    machine = enroll(admin, "rack-1", "usb else disk\nnetwork")
+    lab.add_machine(admin, "rack-2", "disk")
+    job = keyed(admin, "job-1")
+    expect redirects_to(try_override(job, "rack-1", "installer"), "/machines/rack-1")
+    expect order_of(boot(machine, "disk installer")) == "installer disk"
+
+    start([])
+    expect redirects_to(try_override(job, "rack-1", "installer"), "/machines/rack-1")
+    second = boot(machine, "disk installer")
+    expect order_of(second) == "disk" and second.json_at("override") == "null"
+
+    expect try_override(job, "rack-1", "usb").status() == 409
+    expect try_override(job, "rack-2", "installer").status() == 409
+    expect not has_pending(admin, "rack-1") and not has_pending(admin, "rack-2")
+  })
+}
+
+test "a refused request doesn't use up its idempotency key" {
+  with_server(() => {
+    admin = signed_in("admin")
+    lab.add_machine(admin, "rack-2", "disk")
+    cancel = lab.set_override(admin, "rack-2", "usb")
+    job = keyed(admin, "job-2")
+    expect try_override(job, "rack-2", "installer").status() == 409
+    expect try_override(job, "rack-2", "USB").status() == 400
+    expect try_override(job, "rack-3", "installer").status() == 404
+
+    expect submit(admin, cancel).status() == 303
+    expect try_override(job, "rack-2", "installer").status() == 303
+    expect admin.get("/machines/rack-2").body.contains("Pending override: <b>installer</b>")
   })
 }
