@@ -63,6 +63,22 @@ test "whatever fails while an override is set, an accepted one is handed out onc
   })
 }
 
+test "whatever fails while an override is set with an idempotency key, a retry makes it one" {
+  set_time_limit(10m)
+  with_server(() => {
+    admin = signed_in("admin")
+    machine = enroll(admin, "rack-1", "disk")
+    job = lab.keyed(admin, "job-1")
+    during = simulate(() => lab.try_override(job, "rack-1", "usb"))
+
+    expect not is_refused(during)
+    before_retry = order_of(boot(machine, "disk usb"))
+    if during.end is :status(303) { expect before_retry == "usb disk" }
+    expect lab.try_override(job, "rack-1", "usb").status() == 303
+    expect [before_retry, order_of(boot(machine, "disk usb"))].sorted() == ["disk", "usb disk"]
+  })
+}
+
 test "whatever fails while an override is canceled, it's gone if the technician was told so" {
   set_time_limit(5m)
   with_server(() => {

@@ -10,6 +10,8 @@ with scenarios
 type Rack = left | right
 type Device = usb | disk | null
 type Outcome = succeeded | failed
+type Person = admin | ann
+type JobKey = first | second
 
 data Entry { device: Device, fallback: Device? }
 type Entries = List<Entry> where it.size <= 4
@@ -32,10 +34,15 @@ fn Name.sent(self) -> Text {
   }
 }
 
-// A `u8` picks one of the overrides or boots so far, counting back from the latest.
+// A script's request for an override.
+data Job { sender: Person, key: JobKey, rack: Rack, device: Device }
+
+// A `u8` picks one of the jobs, overrides or boots so far, counting back from the latest.
 type Step =
   | set_policy(Rack, Entries, Device)
   | set_override(Rack, Device)
+  | set_with_key(Job)
+  | resend(u8)
   | cancel(Rack, u8)
   | boot(Rack, Present)
   | report(Rack, u8, Outcome)
@@ -45,7 +52,7 @@ type Step =
 // A machine's page lists 20 boots.
 type Steps = List<Step> where it.size <= 18
 
-data Override { id: Text, device: Device }
+data Override { id: Text, device: Device, set_by: Person }
 
 data Machine {
   client: TestClient,
@@ -60,15 +67,18 @@ data Boot {
   present: List<Device>,
   ignored: List<Odd>,
   order: List<Text>,
-  override: Device?,
+  override: Override?,
   outcome: Outcome? = none,
 }
 
 data Model {
   admin: TestClient,
+  ann: TestClient,
   machines: List<Machine>,
   override_ids: List<Text> = [],
   boots: List<Boot> = [],
+  jobs_sent: List<Job> = [],
+  jobs_done: List<Job> = [],
 }
 
 fn Machine.order(self, present: [Device]) -> List<Text> {
@@ -97,15 +107,42 @@ fn Model.set_policy(edit self, rack: Rack, entries: [Entry], fallback: Device) {
 }
 
 fn Model.set_override(edit self, rack: Rack, device: Device) {
-  if @machines[Int(rack)].pending is not none {
-    expect lab.try_override(@admin, rack.name, device.name).status() == 409
-    return
+  is_free = @machines[Int(rack)].pending is none
+  reply = lab.try_override(@admin, rack.name, device.name)
+  expect if is_free {
+    lab.redirects_to(reply, "/machines/{rack.name}")
+  } else {
+    reply.status() == 409
   }
 
-  id = lab.between(lab.set_override(@admin, rack.name, device.name), "/override/", "/cancel")
+  if is_free { @note_override(rack, device, :admin) }
+}
+
+fn Model.set_with_key(edit self, job: Job) {
+  @jobs_sent.push(job)
+  sender = lab.keyed(if job.sender is :ann { @ann } else { @admin }, job.key.name)
+  status = lab.try_override(sender, job.rack.name, job.device.name).status()
+  if @jobs_done.first_where(done => done.sender == job.sender and done.key == job.key)
+      is some(done) {
+    expect status == if done == job { 303 } else { 409 }
+  } else if @machines[Int(job.rack)].pending is not none {
+    expect status == 409
+  } else {
+    expect status == 303
+    @jobs_done.push(job)
+    @note_override(job.rack, job.device, job.sender)
+  }
+}
+
+fn Model.resend(edit self, pick: u8) {
+  @set_with_key(@jobs_sent[picked(@jobs_sent.size, pick) else return])
+}
+
+fn Model.note_override(edit self, rack: Rack, device: Device, set_by: Person) {
+  id = lab.between(@admin.get("/machines/{rack.name}").body, "/override/", "/cancel")
   expect not @override_ids.has(id)
   @override_ids.push(id)
-  @machines[Int(rack)].pending = Override { id, device }
+  @machines[Int(rack)].pending = Override { id, device, set_by }
 }
 
 fn Model.cancel(edit self, rack: Rack, pick: u8) {
@@ -126,10 +163,10 @@ fn Model.boot(edit self, rack: Rack, names: [Name]) {
   }
 
   edit machine = @machines[Int(rack)]
-  (order, override) = (machine.order(present), machine.pending?.device)
+  (order, override) = (machine.order(present), copy machine.pending)
   reply = lab.boot_with(machine.client, names.map(name => name.sent()))
   expect reply.status() == 201 and reply.json_at("order") == json.encode(order)
-  expect reply.json_at("override") == match override {
+  expect reply.json_at("override") == match override?.device {
     some(device) =>
       json.object().put("device", device.name).put("applied", present.has(device)).finish()
     none => "null"
@@ -165,8 +202,8 @@ fn picked(count: Int, pick: u8) -> Int? {
 // The cells of a boot's row on its machine's page, apart from the time.
 fn Boot.row(self) -> List<Text> {
   override: Text = match @override {
-    some(device) if @present.has(device) => "{device.name} set by admin"
-    some(device) => "{device.name} was absent, so not applied set by admin"
+    some(taken) if @present.has(taken.device) => "{taken.device.name} set by {taken.set_by.name}"
+    some(taken) => "{taken.device.name} was absent, so not applied set by {taken.set_by.name}"
     none => ""
   }
 
@@ -196,15 +233,17 @@ fn Model.check_page(self, rack: Rack) {
 }
 
 test "every reply and both machines' pages agree with the model" (steps: Steps) {
-  set_time_limit(120s)
+  set_time_limit(5m)
   with_server(() => {
     admin = signed_in("admin")
     machines = Rack.all.map(rack => Machine { client: enroll(admin, rack.name, "disk") })
-    var model = Model { admin, machines }
+    var model = Model { admin, ann: lab.hire(admin, "ann"), machines }
     for step in steps {
       match step {
         :set_policy(rack, entries, fallback) => model.set_policy(rack, entries, fallback)
         :set_override(rack, device) => model.set_override(rack, device)
+        :set_with_key(job) => model.set_with_key(job)
+        :resend(pick) => model.resend(pick)
         :cancel(rack, pick) => model.cancel(rack, pick)
         :boot(rack, present) => model.boot(rack, present)
         :report(rack, pick, outcome) => model.report(rack, pick, outcome)
@@ -223,6 +262,8 @@ test "every reply and both machines' pages agree with the model" (steps: Steps) 
       model.boot(rack, Device.all.map(device => Name.plain(device)))
     }
 
+    // No job sets a second one, now that there's room for it.
+    for job in copy model.jobs_done { model.set_with_key(job) }
     for rack in Rack.all { model.check_page(rack) }
   })
 }

@@ -68,6 +68,37 @@ test "of two overrides that race each other and a boot, each accepted one is han
   })
 }
 
+test "repeats of one idempotency key that race each other and a boot set one override" {
+  set_time_limit(120s)
+  with_server(() => {
+    admin = signed_in("admin")
+    machine = enroll(admin, "rack-1", "disk")
+    job = lab.keyed(admin, "job-1")
+    (statuses, during) = race(
+      () => tasks.map_index(3, _ => lab.try_override(job, "rack-1", "usb").status()),
+      () => order_of(boot(machine, "disk usb")),
+    )
+    expect statuses == [303, 303, 303]
+    expect [during, order_of(boot(machine, "disk usb"))].sorted() == ["disk", "usb disk"]
+  })
+}
+
+test "of two requests for different machines that race with one idempotency key, one is refused" {
+  set_time_limit(120s)
+  with_server(() => {
+    admin = signed_in("admin")
+    for name in ["rack-1", "rack-2"] { lab.add_machine(admin, name, "disk") }
+    job = lab.keyed(admin, "job-1")
+    (first, second) = race(
+      () => lab.try_override(job, "rack-1", "usb").status(),
+      () => lab.try_override(job, "rack-2", "usb").status(),
+    )
+    expect (first, second) is (303, 409) | (409, 303)
+    expect has_pending(admin, "rack-1") == (first == 303)
+    expect has_pending(admin, "rack-2") == (second == 303)
+  })
+}
+
 test "a boot that races a policy edit gets its override, and all of one policy" {
   set_time_limit(120s)
   with_server(() => {
