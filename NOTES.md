@@ -3,7 +3,6 @@
 ## Open questions about the spec
 - **Should it be possible to remove an admin?** Here nobody can disable one or set their password, not even a second admin, and changing `ADMIN_NAME` or `ADMIN_PASSWORD` doesn't either. So an admin who leaves the lab keeps full access, until someone edits the database. The alternative is for each newly named admin to outrank the earlier ones.
 - **How long may a boot request be?** An oddly named device must never cost a machine its order, but a request needs some limit. Here it's 4 MiB, which fits 1,000 names of about 4,000 bytes, and a longer one gets 413. A request that isn't JSON gets 400, as when a name has raw bytes that aren't UTF-8.
-- **Is a form that's sent again a new override?** Here it is, if the machine has booted in between, even with the same idempotency key. So a script that retries after a lost reply can reimage a machine twice. The alternative is to honor those keys on the technicians' forms.
 - **Should saving an outdated policy form be refused?** Here the later save wins with no warning, so changing the fallback on an old page undoes a colleague's new entries. The alternative is a 409.
 
 ## Rules that must always hold
@@ -14,12 +13,14 @@
 5. Only a machine's own key can fetch or consume its override, or report on its boots.
 6. Only a signed-in technician can see the pages, edit a policy or set an override.
 7. An oddly named device never costs a machine its boot order, or changes it.
+8. One technician's idempotency key sets at most one override, even if repeats arrive together.
 
 ## Other rules
 - Every boot request is a new boot, even a retry with the same idempotency key. So if the reply that had the override is lost, the machine doesn't get it again. Its page shows the boot that took it, with no report.
 - A request uses up the override even if its machine has hung up. So if the database stalls, a machine that times out and asks again gets its ordinary order.
 - An override whose device is absent is used up too. The reply names it as not applied, the order leaves it out, and the machine's page says so.
 - A machine has at most one pending override. Setting a second gets 409, and so does canceling one that's no longer pending.
+- An idempotency key is remembered for as long as the server library allows, about 30 years, and only by the form that sets an override. An empty one counts as none. A repeat gets 503 if the first request is still running after ten seconds.
 - If an override's device is present and none of the policy's is, the order is that device alone.
 - An entry's fallback is optional, and has no fallback of its own. A policy may be empty, or repeat a device.
 - An entry's fallback takes the absent device's place. So without a stick, `usb else disk`, `network`, `disk` gives disk and then network.

@@ -29,8 +29,10 @@ A technician would use the pages, but a script can post the same forms:
     URL=http://127.0.0.1:8080
     curl -c cookies $URL/login -d name=admin -d password=choose-a-long-one
     curl -b cookies $URL/machines -d name=rack-1 -d fallback=shell --data-urlencode $'entries=usb else disk\nnetwork'
-    curl -b cookies $URL/machines/rack-1/override -d device=installer
+    curl -b cookies $URL/machines/rack-1/override -d device=installer -H 'Idempotency-Key: job-1'
     KEY=$(curl -b cookies $URL/machines/rack-1/key -d password=choose-a-long-one | sed -n 's/.*id="key">\([^<]*\).*/\1/p')
+
+The `Idempotency-Key` is optional, and makes it safe to retry. Once a technician's key has set an override, a repeat gets 303 and sets nothing, even if that override has been handed out or canceled. With another machine or device, it gets 409. So give each job a new key. A refused request doesn't use its key up.
 
 The machine asks for its order, and reports on that boot by its id:
 

@@ -1,6 +1,8 @@
 // What the forms on the machines' pages do.
+import error
 import server/db { Tx }
-import server/http { Form, Response }
+import server/http { Form, Request, Response }
+import server/repeats
 import server/verbs { Verbs }
 import ./access { Technician }
 import ./fleet { MachineName }
@@ -40,11 +42,28 @@ data OverrideForm is Form { device: Device }
 fn set_override(
   technician: Technician,
   edit tx: Tx,
+  request: Request,
   name: MachineName,
   form: OverrideForm,
 ) -> Response {
-  fleet.set_override(edit tx, technician, name, form.device)
-  back_to(name)
+  key = idempotency_key(technician, request, name, form.device)
+  match tx.once(key, same => fleet.set_override(edit same, technician, name, form.device)) {
+    :first(_) | :repeat(_) => back_to(name)
+    :different => fail error.conflict("That idempotency key was for another machine or device.")
+    :running => fail repeats.still_running()
+  }
+}
+
+// A key never expires, so that no retry is late enough to reimage a machine again.
+fn idempotency_key(
+  technician: Technician,
+  request: Request,
+  name: MachineName,
+  device: Device,
+) -> repeats.Key? {
+  text = try request.header("idempotency-key")
+  if text.is_empty() { return none }
+  repeats.key(request, technician.session.id, text, compared: (name, device), lifetime: forever)
 }
 
 fn cancel_override(technician: Technician, edit tx: Tx, name: MachineName, id: Int) -> Response {

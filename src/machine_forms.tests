@@ -1,4 +1,4 @@
-import server/scenarios { Reply, TestClient, start }
+import server/scenarios { Reply, TestClient, kill, start, wait }
 import ./lab {
   boot, enroll, has_pending, keyed, order_of, redirects_to, signed_in, submit, try_override,
   with_server,
@@ -80,5 +80,35 @@ test "a refused request doesn't use up its idempotency key" {
     expect submit(admin, cancel).status() == 303
     expect try_override(job, "rack-2", "installer").status() == 303
     expect admin.get("/machines/rack-2").body.contains("Pending override: <b>installer</b>")
+  })
+}
+
+test "an idempotency key outlasts its override, its session and a year, and is one technician's" {
+  with_server(() => {
+    admin = signed_in("admin")
+    lab.add_machine(admin, "rack-1", "disk")
+    key = "x".repeat(5_000)
+    _ = lab.hire(admin, "ann")
+    expect submit(admin, lab.set_override(keyed(admin, key), "rack-1", "usb")).status() == 303
+
+    kill()
+    wait(366 * 24h)
+    start([])
+    again = signed_in("admin")
+    fields: List<(Str, Str)> = [("note", "another try"), ("device", "usb")]
+    expect submit(keyed(again, key), "/machines/rack-1/override", fields).status() == 303
+    expect not has_pending(again, "rack-1")
+    _ = lab.set_override(keyed(signed_in("ann"), key), "rack-1", "usb")
+  })
+}
+
+test "with no idempotency key or an empty one, each request is a new override" {
+  with_server(() => {
+    admin = signed_in("admin")
+    machine = enroll(admin, "rack-1", "disk")
+    for sender in [admin, admin, keyed(admin, ""), keyed(admin, "")] {
+      expect try_override(sender, "rack-1", "usb").status() == 303
+      expect order_of(boot(machine, "disk usb")) == "usb disk"
+    }
   })
 }

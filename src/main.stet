@@ -35,12 +35,16 @@ claim never uses fleet.save_boot except [fleet.start_boot]
 claim never uses fleet.start_boot except [boot_api.start_boot]
 claim never uses fleet.cancel_override except [machine_forms.cancel_override]
 
+// No other route sets an override, so none gets round the idempotency keys.
+claim never uses fleet.set_override except [machine_forms.set_override]
+
 // No other route makes or revokes a machine's key, so each takes a technician's password.
 claim never uses api_keys_sql.add except [machine_keys.replace_key]
 claim never uses api_keys_sql.revoke_device_keys except [machine_keys.replace_key]
 
 fn add_routes(edit router: http.Router<Text>) {
-  // Replaying a stored reply would hand out an override a second time.
+  // Replaying a stored reply would hand out an override a second time. The form that sets one has
+  // its own rules for keys.
   router.ignore_idempotency_keys()
 
   sessions.add_routes(edit router)

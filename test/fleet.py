@@ -33,6 +33,20 @@ def power_on_the_lab(session):
         assert sorted(own) == expected, own
 
 
+def repeat_a_key(session):
+    machine = enroll(session, "retried", "disk")
+    headers = {**session, "content-type": "application/x-www-form-urlencoded"}
+    for job in range(10):
+        def set_and_boot(n):
+            keyed = {**headers, "idempotency-key": f"job-{job}"}
+            call("POST", "/machines/retried/override", "device=installer", keyed, PORTS[n % 2], 303)
+            return boot(machine, ["disk", "installer"], PORTS[n % 2])["order"]
+
+        with ThreadPoolExecutor(8) as pool:
+            orders = list(pool.map(set_and_boot, range(8)))
+        assert sorted(orders) == [["disk"]] * 7 + [["installer", "disk"]], orders
+
+
 def send_the_largest(session):
     name = "a" * 64
     devices = [f"{n:064}" for n in range(1000)]
@@ -62,6 +76,7 @@ def main():
     with serving(PORTS[0]), serving(PORTS[1]):
         session = sign_in()
         power_on_the_lab(session)
+        repeat_a_key(session)
         send_the_largest(session)
         send_the_longest_names(session)
 
