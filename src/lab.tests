@@ -57,6 +57,38 @@ pub fn set_policy(
   submit(technician, "/machines/{name}/policy", [("entries", entries), ("fallback", fallback)])
 }
 
+// The policy form on a page, as a browser holds it.
+pub data OpenForm { path: Text, hidden: List<(Text, Text)>, entries: Text, fallback: Text }
+
+pub fn policy_form(page: Reply) -> OpenForm {
+  form = page.body.split_text("<form").first_where(part => part.contains("Save policy"))
+    else panic("the page has no policy form")
+  inputs = form.cut_text("</form>").0.split_text(`<input type="hidden"`).list()
+  OpenForm {
+    path: attribute(form, "action"),
+    hidden: inputs[1..].map(input => (attribute(input, "name"), attribute(input, "value"))),
+    entries: between(between(form, "<textarea", "</textarea>"), ">", "<").trim_prefix("\n"),
+    fallback: attribute(between(form, `<input name="fallback"`, ">"), "value"),
+  }
+}
+
+fn attribute(html: Str, name: Str) -> Text {
+  between(html, " {name}=\"", "\"").replace("&quot;", "\"")
+}
+
+pub fn open_policy(technician: TestClient, name: Str) -> OpenForm {
+  policy_form(technician.get("/machines/{name}"))
+}
+
+pub fn save(technician: TestClient, form: OpenForm) -> Reply {
+  typed: List<(Text, Text)> = [("entries", form.entries), ("fallback", form.fallback)]
+  fields = form.hidden + typed
+  submit(technician, form.path, fields.map(field => (field.0[..], field.1[..])))
+}
+
+// As in "usb else disk, network (fallback: shell)", for the first machine by name.
+pub fn first_policy(technician: TestClient) -> Text { cells(technician.get("/"))[0][1] }
+
 pub fn new_key(technician: TestClient, name: Str) -> Text {
   key_in(submit(technician, "/machines/{name}/key", [("password", password)]))
 }

@@ -1,7 +1,7 @@
 import server/scenarios { Reply, TestClient, kill, start, wait }
 import ./lab {
-  boot, enroll, has_pending, keyed, order_of, redirects_to, signed_in, submit, try_override,
-  with_server,
+  OpenForm, boot, enroll, first_policy, has_pending, keyed, open_policy, order_of, redirects_to,
+  save, signed_in, submit, try_override, with_server,
 }
 
 with scenarios
@@ -44,6 +44,30 @@ test "a bad name or policy is refused, and changes nothing" {
     expect lab.set_policy(admin, "rack-2", "disk").status() == 404
     expect admin.get("/machines/rack-2").status() == 404
     expect admin.get("/").body == before
+  })
+}
+
+test "an outdated policy form saves nothing, and leads to a page that can" {
+  with_server(() => {
+    admin = signed_in("admin")
+    ann = lab.hire(admin, "ann")
+    machine = enroll(admin, "rack-1", "usb else disk\nnetwork")
+    (first, second) = (open_policy(admin, "rack-1"), open_policy(ann, "rack-1"))
+    _ = lab.set_override(admin, "rack-1", "usb")
+    _ = boot(machine, "disk")
+    for _ in 0..2 {
+      expect redirects_to(save(admin, OpenForm { ..first, entries: "network" }), "/machines/rack-1")
+    }
+
+    refused = save(ann, OpenForm { ..second, fallback: "rescue" })
+    expect refused.status() == 409
+    expect refused.body.contains("Saved: network <small>(fallback: shell)")
+    expect first_policy(admin) == "network (fallback: shell)"
+
+    again = lab.policy_form(refused)
+    expect again.entries == "usb else disk\nnetwork" and again.fallback == "rescue"
+    expect redirects_to(save(ann, again), "/machines/rack-1")
+    expect first_policy(admin) == "usb else disk, network (fallback: rescue)"
   })
 }
 
