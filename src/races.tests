@@ -121,6 +121,26 @@ test "a boot that races a policy edit gets its override, and all of one policy" 
   })
 }
 
+test "of two pages that save different policies at once, one is saved and the other refused" {
+  set_time_limit(120s)
+  with_server(() => {
+    admin = signed_in("admin")
+    lab.add_machine(admin, "rack-1", "disk")
+    form = lab.open_policy(admin, "rack-1")
+    (entries, fallback) = race(
+      () => lab.save(admin, lab.OpenForm { ..form, entries: "usb" }),
+      () => lab.save(admin, lab.OpenForm { ..form, fallback: "rescue" }),
+    )
+    if entries.status() == 303 {
+      expect fallback.status() == 409 and fallback.body.contains("Saved: usb ")
+      expect lab.first_policy(admin) == "usb (fallback: shell)"
+    } else {
+      expect entries.status() == 409 and fallback.status() == 303
+      expect lab.first_policy(admin) == "disk (fallback: rescue)"
+    }
+  })
+}
+
 test "a boot that races the replacing of its key takes the override only if it's answered" {
   set_time_limit(120s)
   with_server(() => {
