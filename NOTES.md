@@ -3,7 +3,6 @@
 ## Open questions about the spec
 - **Should it be possible to remove an admin?** Here nobody can disable one or set their password, not even a second admin, and changing `ADMIN_NAME` or `ADMIN_PASSWORD` doesn't either. So an admin who leaves the lab keeps full access, until someone edits the database. The alternative is for each newly named admin to outrank the earlier ones.
 - **How long may a boot request be?** An oddly named device must never cost a machine its order, but a request needs some limit. Here it's 4 MiB, which fits 1,000 names of about 4,000 bytes, and a longer one gets 413. A request that isn't JSON gets 400, as when a name has raw bytes that aren't UTF-8.
-- **Should saving an outdated policy form be refused?** Here the later save wins with no warning, so changing the fallback on an old page undoes a colleague's new entries. The alternative is a 409.
 
 ## Rules that must always hold
 1. An override is handed out at exactly one boot request, even if several arrive at once. It's gone afterward, whether that boot succeeds, fails or never reports back.
@@ -14,6 +13,7 @@
 6. Only a signed-in technician can see the pages, edit a policy or set an override.
 7. An oddly named device never costs a machine its boot order, or changes it.
 8. One technician's idempotency key sets at most one override, even if repeats arrive together.
+9. A save from a page never replaces a policy other than the one that the page showed.
 
 ## Other rules
 - Every boot request is a new boot, even a retry with the same idempotency key. So if the reply that had the override is lost, the machine doesn't get it again. Its page shows the boot that took it, with no report.
@@ -22,6 +22,7 @@
 - A machine has at most one pending override. Setting a second gets 409, and so does canceling one that's no longer pending.
 - An idempotency key is remembered for as long as the server library allows, about 30 years, and only by the form that sets an override. An empty one counts as none. A repeat gets 503 if the first request is still running after ten seconds.
 - If an override's device is present and none of the policy's is, the order is that device alone.
+- A policy form is outdated only if the saved policy differs from the one that its page showed, so an edit that was undone doesn't count. A form that would save just what's already saved succeeds. One with a mistake in it gets 400, even if it's outdated too.
 - An entry's fallback is optional, and has no fallback of its own. A policy may be empty, or repeat a device.
 - An entry's fallback takes the absent device's place. So without a stick, `usb else disk`, `network`, `disk` gives disk and then network.
 - The declared fallback is given even if it's absent. That's the only time an order has a device that wasn't reported.

@@ -24,6 +24,8 @@ For a real lab, build with `stet release`, and run the program in out/ behind a 
 
 A policy has a device on each line, as in `network`, or `usb else disk` for one with a fallback. The machine also has a declared fallback, for when none of those is present. Device names are your own: up to 64 lower-case letters, digits and `._:-`. Any other name that a machine reports, such as `USB` or `SanDisk Ultra`, is ignored, and its page shows that with the boot.
 
+If a colleague changes a policy while you have its page open, saving gets 409 and a page with both their policy and your text, from which you can save. A script that posts only `entries` and `fallback` to `/machines/NAME/policy` always saves.
+
 A technician would use the pages, but a script can post the same forms:
 
     URL=http://127.0.0.1:8080

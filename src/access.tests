@@ -85,6 +85,7 @@ fn set_up_machine(name: Str) -> Customer {
   admin = signed_in("admin")
   technician = hire(admin, name)
   machine = enroll(technician, name, "disk-{name}")
+  _ = lab.save(technician, lab.open_policy(technician, name))
   _ = set_override(technician, name, "usb-{name}")
   _ = lab.report(machine, boot(machine, "disk-{name} usb-{name}").int_at("id"), "failed", name)
   _ = boot(machine, "disk-{name}")

@@ -65,8 +65,17 @@ pub fn add(edit tx: Tx, _: Technician, name: MachineName, take policy: Policy) {
     else fail error.conflict("A machine already has that name.")
 }
 
-pub fn set_policy(edit tx: Tx, technician: Technician, name: MachineName, policy: Policy) {
-  edit_plan(edit tx, technician, name, plan => plan.set_policy(policy))
+pub fn set_policy(
+  edit tx: Tx,
+  technician: Technician,
+  name: MachineName,
+  policy: Policy,
+  shown: Policy?,
+) {
+  claim before Plan.set_policy(_, given, seen) { given == policy and seen == shown }
+  claim if succeeds { Plan.set_policy returned _ }
+
+  edit_plan(edit tx, technician, name, plan => plan.set_policy(policy, shown))
 }
 
 pub fn set_override(edit tx: Tx, technician: Technician, name: MachineName, device: Device) {
@@ -234,11 +243,11 @@ pub fn last_boots(edit tx: Tx, _: Technician, machine_ids: [Int]) -> Map<Int, Bo
 }
 
 // Every change to a plan but a boot or a cancel.
-fn edit_plan(
+fn edit_plan<E>(
   edit tx: Tx,
   technician: Technician,
   name: MachineName,
-  change: pure fn(edit Plan) fails error.Error,
+  change: pure fn(edit Plan) fails E | error.Error,
 ) {
   claim change_plan.calls.size <= 1
 
@@ -252,10 +261,10 @@ fn edit_plan(
 }
 
 // The machine's Plan stays locked until the transaction ends.
-fn change_plan<T: Owned>(
+fn change_plan<T: Owned, E>(
   edit tx: Tx,
   machine_id: Int,
-  change: pure fn(edit Plan) -> T fails error.Error,
+  change: pure fn(edit Plan) -> T fails E | error.Error,
 ) -> T {
   // It updates that machine's plan alone, and writes nothing else.
   claim never uses Db.write except [db_group.update]

@@ -12,7 +12,9 @@ const technician_menu: Html = """
   """
 
 // A page for a technician who has signed in.
-pub fn show(title: Str, content: Html) -> Response { frame(200, title, technician_menu, content) }
+pub fn show(title: Str, content: Html, status: u16 = 200) -> Response {
+  frame(status, title, technician_menu, content)
+}
 
 pub fn show_to_anyone(status: u16, title: Str, content: Html) -> Response {
   frame(status, title, "", content)

@@ -1,11 +1,14 @@
 // What the forms on the machines' pages do.
 import error
+import json
 import server/db { Tx }
 import server/http { Form, Request, Response }
 import server/repeats
 import server/verbs { Verbs }
 import ./access { Technician }
 import ./fleet { MachineName }
+import ./machine_pages
+import ./plan { Outdated }
 import ./policy { Device, Policy }
 import ./policy_text
 
@@ -24,7 +27,14 @@ fn add_machine(technician: Technician, edit tx: Tx, form: MachineForm) -> Respon
   back_to(form.name)
 }
 
-data PolicyForm is Form { entries: Text, fallback: Device }
+// A page sends the policy that it showed, as JSON, and a script needn't.
+data PolicyForm { entries: Text, fallback: Device, shown: Text? }
+PolicyForm is Form { null_is_none = false }
+
+fn PolicyForm.shown_policy(self) -> Policy? {
+  sent = try @shown
+  error.check_field("shown", json.try_decode<Policy>(sent), "isn't a policy")
+}
 
 fn set_policy(
   technician: Technician,
@@ -32,8 +42,19 @@ fn set_policy(
   name: MachineName,
   form: PolicyForm,
 ) -> Response {
+  claim before fleet.set_policy(_, _, _, _, shown) {
+    match form.shown {
+      some(sent) => shown is not none and shown == json.try_decode<Policy>(sent)
+      none => shown is none
+    }
+  }
+
   policy = Policy { entries: policy_text.parse(form.entries), fallback: form.fallback }
-  fleet.set_policy(edit tx, technician, name, policy)
+  shown = form.shown_policy()
+  fleet.set_policy(edit tx, technician, name, policy, shown) catch Outdated(outdated) {
+    return machine_pages.show_outdated(name, outdated.saved, form.entries, form.fallback)
+  }
+
   back_to(name)
 }
 

@@ -41,6 +41,11 @@ test "a bad name or policy is refused, and changes nothing" {
     expect try_adding(admin, "rack-2", entries: "usb disk").contains("Line 1 ")
     expect lab.set_policy(admin, "rack-1", "disk\nUSB").contains("Line 2 ")
     expect lab.set_policy(admin, "rack-1", "disk", "").status() == 400
+    for shown in ["", "usb", "\{}", "null"] {
+      fields: List<(Str, Str)> = [("entries", "disk"), ("fallback", "shell"), ("shown", shown)]
+      expect submit(admin, "/machines/rack-1/policy", fields).status() == 400
+    }
+
     expect lab.set_policy(admin, "rack-2", "disk").status() == 404
     expect admin.get("/machines/rack-2").status() == 404
     expect admin.get("/").body == before

@@ -1,4 +1,5 @@
 // The pages that show the lab's machines.
+import json
 import markup
 import server/db { Page, Tx }
 import server/http { Response }
@@ -112,10 +113,31 @@ fn override_section(machine: Machine, pending: read Pending?) -> Html {
 
 fn policy_section(machine: Machine) -> Html {
   policy = machine.policy.value
+  form = policy_form(machine.name, policy, policy_text.format(policy.entries), policy.fallback)
+  "<h2>Policy</h2>{form}"
+}
+
+// The reply to an outdated policy form, with what was typed in it.
+pub fn show_outdated(name: MachineName, saved: Policy, entries: Str, fallback: Str) -> Response {
+  layout.show(
+    "The policy of {name} has changed",
+    """
+      <p class="warning">Someone changed this policy after you opened the page, so yours wasn't saved.
+        What you typed is in the form. Saving it will replace their policy.</p>
+      {policy_form(name, saved, entries, fallback)}
+      <p><a href="/machines/{name}">Back to {name}</a></p>
+      """,
+    status: 409,
+  )
+}
+
+// The saved policy is shown outside the fields too, since a browser may refill those on a reload.
+fn policy_form(name: Str, saved: Policy, entries: Str, fallback: Str) -> Html {
   """
-    <h2>Policy</h2>
-    <form method="post" action="/machines/{machine.name}/policy">
-      {policy_fields(policy_text.format(policy.entries), policy.fallback)}
+    <p>Saved: {policy_summary(saved)}</p>
+    <form method="post" action="/machines/{name}/policy">
+      <input type="hidden" name="shown" value="{json.encode(saved)}">
+      {policy_fields(entries, fallback)}
       <button>Save policy</button>
     </form>
     """

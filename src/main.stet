@@ -20,6 +20,7 @@ import ./layout
 import ./machine_forms
 import ./machine_keys
 import ./machine_pages
+import ./plan
 import ./sessions
 import ./technicians
 
@@ -37,6 +38,9 @@ claim never uses fleet.cancel_override except [machine_forms.cancel_override]
 
 // No other route sets an override, so none gets round the idempotency keys.
 claim never uses fleet.set_override except [machine_forms.set_override]
+
+// No other route edits a policy, so none gets round the check for an outdated page.
+claim never uses plan.Plan.set_policy except [machine_forms.set_policy]
 
 // No other route makes or revokes a machine's key, so each takes a technician's password.
 claim never uses api_keys_sql.add except [machine_keys.replace_key]

@@ -11,6 +11,7 @@ pub type Plan { machine: MachineRow, pub readonly pending: Override? = none }
   claim every method except [start_boot, cancel_override, tables] {
     if old @pending is not none { @pending == old @pending }
   }
+  claim every method except [set_policy, tables] { @policy() == (old self).policy() }
 
 // `set_by` is a technician's id.
 pub data Override is Row { id: Int, device: Device, set_by: Text }
@@ -32,8 +33,21 @@ pub fn Plan.tables(edit self, edit tables: db_group.Tables) {
 
 pub fn Plan.policy(self) -> read Policy { @machine.policy.value }
 
-pub fn Plan.set_policy(edit self, take policy: Policy) {
-  claim @policy() == old policy
+// An edit was made to a policy that has since been replaced by `saved`.
+pub data Outdated { saved: Policy }
+
+// `shown` is the policy that the technician's page showed, or none for a script.
+pub fn Plan.set_policy(edit self, take policy: Policy, shown: Policy?) {
+  spec before = (old self).policy()
+  claim succeeds == (shown is none or shown == some(before) or old policy == before)
+  claim @policy() == if succeeds { old policy } else { before }
+
+  // The harm that must never happen: a page replaces a policy that its technician hasn't seen.
+  claim if shown is some(seen) and @policy() != before { seen == before }
+
+  if shown is some(seen) and seen != @policy() and policy != @policy() {
+    fail Outdated { saved: @policy() }
+  }
 
   @machine.policy = json.AsText(policy)
 }

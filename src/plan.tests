@@ -2,7 +2,10 @@ fn installer(id: Int = 1) -> Override { Override { id, device: "installer", set_
 
 fn plan_with_override() -> Plan {
   var plan = Plan.unloaded()
-  plan.set_policy(Policy { entries: [policy.Entry { device: "disk" }], fallback: "shell" })
+  plan.set_policy(
+    Policy { entries: [policy.Entry { device: "disk" }], fallback: "shell" },
+    shown: none,
+  )
   plan.set_override(installer())
   plan
 }
