@@ -1,4 +1,5 @@
-import server/scenarios { Reply, TestClient, as_user }
+import server/scenarios { Reply, TestClient, as_user, start }
+import server/test_db
 import ./lab {
   boot, enroll, hire, order_of, password, redirects_to, signed_in, submit, try_login, with_server,
 }
@@ -10,6 +11,12 @@ const other_password: Str = "another long secret"
 // The path under which an admin manages the first technician.
 fn first_account(admin: TestClient) -> Text {
   "/technicians/{lab.between(admin.get("/technicians").body, `action="/technicians/`, "/")}"
+}
+
+fn account_of(name: Str) -> Text {
+  rows = test_db.rows("select name, id from st_member")
+  found = rows.first_where(row => row[0] == name) else panic("nobody is called {name}")
+  "/technicians/{found[1] else panic("an id is never null")}"
 }
 
 fn try_hiring(client: TestClient, name: Str, first_password: Str = password) -> Reply {
@@ -75,5 +82,29 @@ test "a changed or reset password ends the old one and its sessions" {
     expect redirects_to(renewed.get("/"), "/login")
     expect try_login("ann", other_password).status() == 401
     expect redirects_to(try_login("ann", password), "/")
+  })
+}
+
+test "a later admin disables an earlier one, whose keys and overrides go on working" {
+  with_server(() => {
+    admin = signed_in("admin")
+    machine = enroll(admin, "rack-2", "usb else disk\nnetwork")
+    _ = lab.set_override(admin, "rack-2", "installer")
+
+    start(["ADMIN_NAME=second"])
+    second = signed_in("second")
+    for client in [admin, second] {
+      expect submit(client, "{account_of("second")}/disable").status() == 403
+    }
+
+    expect redirects_to(submit(second, "{account_of("admin")}/disable"), "/technicians")
+    expect redirects_to(admin.get("/"), "/login")
+    expect try_login("admin", password).status() == 403
+
+    start(["ADMIN_NAME=admin"])
+    expect try_login("admin", password).contains("That account is disabled.")
+    booted = boot(machine, "installer")
+    expect order_of(booted) == "installer"
+    expect booted.json_at("override") == `{"device":"installer","applied":true}`
   })
 }
