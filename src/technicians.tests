@@ -108,3 +108,96 @@ test "a later admin disables an earlier one, whose keys and overrides go on work
     expect booted.json_at("override") == `{"device":"installer","applied":true}`
   })
 }
+
+// ## Who may manage whom, against a plain model
+
+// `ann` is a technician, and the others are admins once the server has started with their names.
+type Person = admin | ann | second | third
+type Action = disable | enable | password
+type Step = start_as(Person) | act(Person, Action, Person)
+type Steps = List<Step> where it.size <= 10
+
+data Account { person: Person, password: Text, session: TestClient? }
+
+// The accounts are in the order that they were added. One with no session is disabled.
+data Staff { accounts: List<Account> }
+
+fn Staff.find(self, person: Person) -> Size? {
+  @accounts.find_where(account => account.person == person)
+}
+
+fn Staff.may_manage(self, actor: Size, target: Size) -> Bool {
+  @accounts[actor].person != :ann and (@accounts[target].person == :ann or target < actor)
+}
+
+fn Staff.start_as(edit self, person: Person) {
+  start(["ADMIN_NAME={person.name}"])
+  if @find(person) is none {
+    @accounts.push(Account { person, password, session: signed_in(person.name) })
+  }
+}
+
+fn Staff.act(edit self, by: Person, action: Action, on: Person, new_password: Str) {
+  (some(actor), some(target)) = (@find(by), @find(on)) else return
+  session = copy @accounts[actor].session else return
+  reply = submit(session, "{account_of(on.name)}/{action.name}", [("password", new_password)])
+  expect reply.status() == if @may_manage(actor, target) { 303 } else { 403 }
+  if not @may_manage(actor, target) { return }
+
+  edit account = @accounts[target]
+  if action != :enable and account.session is some(ended) {
+    expect redirects_to(ended.get("/"), "/login")
+  }
+
+  if action == :password { account.password = new_password }
+  is_enabled = action == :enable or (action == :password and account.session is not none)
+  login = try_login(on.name, account.password)
+  account.session = if is_enabled { as_user(on.name).with_login(login) } else { none }
+}
+
+// Each person is in or out as they should be, and is offered just the forms that they may use.
+fn Staff.check(self) {
+  for actor, account in @accounts {
+    session = account.session else {
+      expect try_login(account.person.name, account.password).contains("That account is disabled.")
+      continue
+    }
+
+    page = session.get("/technicians")
+    expect page.status() == if account.person == :ann { 403 } else { 200 }
+    for target, other in @accounts {
+      path = account_of(other.person.name)
+      toggle: Str = if other.session is none { "enable" } else { "disable" }
+      for action in [toggle, "password"] {
+        expect page.contains("{path}/{action}") == @may_manage(actor, target)
+      }
+    }
+  }
+}
+
+test "an admin manages the technicians and the earlier admins, and nobody else" (steps: Steps) {
+  set_time_limit(5m)
+  with_server(() => {
+    admin = signed_in("admin")
+    var staff = Staff {
+      accounts: [
+        Account { person: :admin, password, session: admin },
+        Account { person: :ann, password, session: hire(admin, "ann") },
+      ],
+    }
+
+    staff.start_as(:second)
+    for at, step in steps {
+      match step {
+        :start_as(person) => staff.start_as(person)
+        :act(by, action, on) => staff.act(by, action, on, "{other_password} {at}")
+      }
+
+      staff.check()
+    }
+
+    // Whatever has happened, a new admin can take over.
+    staff.start_as(:third)
+    staff.check()
+  })
+}
