@@ -1,7 +1,6 @@
 # Notes
 
 ## Open questions about the spec
-- **Should it be possible to remove an admin?** Here nobody can disable one or set their password, not even a second admin, and changing `ADMIN_NAME` or `ADMIN_PASSWORD` doesn't either. So an admin who leaves the lab keeps full access, until someone edits the database. The alternative is for each newly named admin to outrank the earlier ones.
 - **How long may a boot request be?** An oddly named device must never cost a machine its order, but a request needs some limit. Here it's 4 MiB, which fits 1,000 names of about 4,000 bytes, and a longer one gets 413. A request that isn't JSON gets 400, as when a name has raw bytes that aren't UTF-8.
 
 ## Rules that must always hold
@@ -32,7 +31,8 @@
 - A boot's first report is final. Sending the same one again gets 204, and a different one gets 409. A report may come at any time, even after later boots.
 - A machine has one key, which is shown once. Making one takes the technician's password, and ends the last one. That's also how to revoke a key. A request that's still arriving with the last one is refused too. If the page with the new key is lost, the last may have ended anyway, so make another. Reloading that page and resending its form also makes another, which ends the one that it showed.
 - Every technician can see and change every machine. Only an admin adds, disables or enables technicians, or sets a forgotten password, so an admin could sign in as any of them.
-- Disabling a technician doesn't end the keys that they made, or cancel their overrides.
+- An admin can also disable, enable or set the password of any admin who was added before them. Trying that on themselves or a later admin gets 403. Admins who were added before this rule are equals, and earlier than any other. If two servers start at once with new names, either may count as the later.
+- Disabling a technician or an admin ends their sessions. It doesn't end the keys that they made, or cancel their overrides.
 - Machines and accounts are never deleted, and a machine can't be renamed. Its name has up to 64 lower-case letters, digits and `._-`, and begins with a letter or a digit.
 - A policy has at most 100 entries, a boot request 1,000 names, and a report's detail 2,000 characters, none of them NUL. A boot request that's refused, as for anything but a list of strings, leaves the override pending.
 - A page lists 100 machines or 20 boots, and links to the rest. Times are in UTC.

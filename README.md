@@ -14,11 +14,19 @@ For a real lab, build with `stet release`, and run the program in out/ behind a 
 | Setting | Meaning |
 |-|-|
 | `DATABASE_URL` | The Postgres database. The server creates its tables |
-| `ADMIN_NAME`, `ADMIN_PASSWORD` | The admin, who is added once for each name |
+| `ADMIN_NAME`, `ADMIN_PASSWORD` | An admin to add, once for each name |
 | `HOST`, `PORT` | Where to listen, by default 127.0.0.1 and 8080 |
 | `HOSTS`, `STET_BEHIND_PROXY` | The site's host names, and `https` if it's behind such a proxy |
 
 **Nothing limits the size of the boots' history,** so watch the database's disk. A machine that sends the largest requests in a loop adds about 6 MB a second, and a full database stops every machine's boots. Making a new key for that machine shuts it out.
+
+### Replacing an admin
+
+1. Restart the server with an `ADMIN_NAME` that no account has, and a new `ADMIN_PASSWORD`.
+2. Sign in as that admin, and disable the old one under Account, then Manage technicians. That ends their sessions.
+3. Machines' keys that they made still work, and their overrides stay pending. If they may have kept a key or a technician's password, replace that too.
+
+An admin can disable, enable or set the password of any admin who was added before them. So to remove the latest one, or if they've forgotten their password, add another. Starting with an earlier name doesn't enable or promote that account, or change its password.
 
 ## Using it
 

@@ -6,14 +6,26 @@ import server/db { Tx }
 import server/http
 import server/members
 import server/members_sql
+import server/row
 import server/verbs
 
 pub const accounts: members_sql.Accounts = members_sql.Accounts {
   options: members.Options { token_transport: :cookie },
 }
 
-// Technicians have role 0.
+// Technicians have role 0, and admins have this or more. An account can only manage those whose
+// roles are lower than its own.
 pub const admin_role = 1
+
+// Adds the admin whom the settings name, above all the others, unless that name has been used.
+pub fn add_admin() {
+  members.add_admin_from_env("ADMIN_NAME", "ADMIN_PASSWORD", accounts, next_admin_role())
+}
+
+// A sequence keeps two admins from being equals, even if their servers start at once.
+pub fn next_admin_role() -> Int {
+  row.required(db.execute_one<Int>("select nextval('admin_role')"))
+}
 
 // Anyone with an account. They all share the whole fleet.
 pub check Technician { pub session: http.SignedIn<Text> }

@@ -109,5 +109,7 @@ pub Migrations is db.Schema {
       "boot",
       "new.ignored = old.ignored and new.more_ignored = old.more_ignored",
     ).ignorable(),
+    // Admins who were added before this all have role 1.
+    db.step("create_admin_role", "create sequence admin_role start 2").ignorable(),
   ]
 }

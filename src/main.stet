@@ -9,7 +9,6 @@ import server/api_keys_sql
 import server/config
 import server/db { Db }
 import server/http
-import server/members
 import server/session
 import server/session_sql
 import ./access
@@ -26,8 +25,15 @@ import ./technicians
 
 // An override stays pending until a boot of its own machine records it or a technician cancels it.
 // These hold every route to the functions whose claims say so. Of the other writes, `add` only adds
-// a machine, and `report` only saves an outcome.
-claim never uses Db.write except [fleet.change_plan, fleet.save_boot, fleet.add, fleet.report]
+// a machine, `report` only saves an outcome, and `next_admin_role` only takes a number.
+claim never uses Db.write except [
+  fleet.change_plan,
+  fleet.save_boot,
+  fleet.add,
+  fleet.report,
+  access.next_admin_role,
+]
+
 claim never uses fleet.change_plan except [fleet.start_boot, fleet.cancel_override, fleet.edit_plan]
 claim never uses fleet.save_boot except [fleet.start_boot]
 
@@ -80,9 +86,7 @@ fn main() {
 
   var opened = db.open_from_settings(db.all_serializable())
   opened.migrate<database.Migrations>()
-  with Db = opened {
-    members.add_admin_from_env("ADMIN_NAME", "ADMIN_PASSWORD", access.accounts, access.admin_role)
-  }
+  with Db = opened { access.add_admin() }
 
   cores.each(config.core_count(port), _ => {
     with Db = opened, session.Sessions = session_sql.in_db() {

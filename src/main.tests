@@ -20,7 +20,7 @@ fn careless_main() {
   var opened = db.open_from_settings(db.all_serializable())
   opened.migrate<database.Migrations>()
   with Db = opened, session.Sessions = session_sql.in_db() {
-    members.add_admin_from_env("ADMIN_NAME", "ADMIN_PASSWORD", access.accounts, access.admin_role)
+    access.add_admin()
     http_config = http.Config { staff_role: access.admin_role }
     http.serve("127.0.0.1", 8090, http_config, access.sign_in, error_response, add_careless_routes)
   }

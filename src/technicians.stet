@@ -55,12 +55,12 @@ fn change_password(technician: Technician, request: Request, form: PasswordChang
   )
 }
 
-fn show_technicians(_: Admin) -> Response {
-  rows = members_sql.list().items.map(technician_row)
+fn show_technicians(admin: Admin) -> Response {
+  rows = members_sql.list().items.map(member => technician_row(admin, member))
   layout.show(
     "Technicians",
     """
-      <table><tr><th>Name</th><th>Status</th><th>Access</th><th>Forgotten password</th></tr>{rows}</table>
+      <table><tr><th>Name</th><th>Role</th><th>Status</th><th>Access</th><th>Forgotten password</th></tr>{rows}</table>
       <h2>Add a technician</h2>
       <form method="post" action="/technicians">
         <label>Name <input name="name" required></label>
@@ -71,21 +71,19 @@ fn show_technicians(_: Admin) -> Response {
   )
 }
 
-fn technician_row(member: Member) -> Html {
-  if member.role >= access.admin_role {
-    return "<tr><td>{member.name}</td><td colspan='3'>Admin</td></tr>"
-  }
-
+fn technician_row(admin: Admin, member: Member) -> Html {
+  role: Str = if member.role >= access.admin_role { "Admin" } else { "Technician" }
   (status, action, label) = if member.disabled {
     ("Disabled", "enable", "Enable")
   } else {
     ("Active", "disable", "Disable")
   }
 
+  about: Html = "<td>{member.name}</td><td>{role}</td><td>{status}</td>"
+  if member.role >= admin.role { return "<tr>{about}<td></td><td></td></tr>" }
   """
     <tr>
-      <td>{member.name}</td>
-      <td>{status}</td>
+      {about}
       <td><form method="post" action="/technicians/{member.id}/{action}"><button>{label}</button></form></td>
       <td><form method="post" action="/technicians/{member.id}/password">
         <input name="password" type="password" autocomplete="new-password" aria-label="New password" required>

@@ -109,6 +109,25 @@ test "a later admin disables an earlier one, whose keys and overrides go on work
   })
 }
 
+test "admins from before there were ranks are equals, and earlier than any new one" {
+  with_server(() => {
+    start(["ADMIN_NAME=other"])
+    with db.Pool = db.new_pool(), db.Db = test_db.of_scene() {
+      expect db.execute("update st_member set role = 1") == 2
+    }
+
+    for (by, on) in [("admin", "other"), ("other", "admin")] {
+      refused = submit(signed_in(by), "{account_of(on)}/disable")
+      expect refused.status() == 403 and refused.contains("an admin who wasn't added before you")
+    }
+
+    start(["ADMIN_NAME=new"])
+    for name in ["admin", "other"] {
+      expect submit(signed_in("new"), "{account_of(name)}/disable").status() == 303
+    }
+  })
+}
+
 // ## Who may manage whom, against a plain model
 
 // `ann` is a technician, and the others are admins once the server has started with their names.

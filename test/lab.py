@@ -29,9 +29,9 @@ def submit(session, path, expect=303, **fields):
     return call("POST", path, urlencode(fields), headers, expect=expect)
 
 
-def sign_in():
+def sign_in(admin="admin"):
     """Returns the headers that the admin sends."""
-    login = submit({}, "/login", name="admin", password=PASSWORD)
+    login = submit({}, "/login", name=admin, password=PASSWORD)
     return {"cookie": login.getheader("set-cookie").split(";")[0]}
 
 
@@ -63,8 +63,8 @@ def wait_until_ready(server, port):
 
 
 @contextmanager
-def serving(port=PORTS[0]):
-    settings = {"PORT": str(port), "ADMIN_NAME": "admin", "ADMIN_PASSWORD": PASSWORD}
+def serving(port=PORTS[0], admin="admin"):
+    settings = {"PORT": str(port), "ADMIN_NAME": admin, "ADMIN_PASSWORD": PASSWORD}
     with open(f"server-{port}.log", "a") as log:
         server = subprocess.Popen([os.environ["PROGRAM"]], env={**os.environ, **settings}, stderr=log)
     try:
