@@ -15,6 +15,14 @@ fn breaks(rule: Str, statement: sql.Statement) -> Bool {
   false
 }
 
+fn is_duplicate(statement: sql.Statement) -> Bool {
+  with db.Pool = db.new_pool(), Db = test_db.of_scene() {
+    _ = db.execute(statement) catch e { return e.cause is :duplicate(_) }
+  }
+
+  false
+}
+
 test "no statement can alter a pending override, a boot's answer or its first report" {
   with_server(() => {
     admin = signed_in("admin")
@@ -46,5 +54,17 @@ test "the database refuses to record one override at a second boot" {
       expect db.execute("update boot set override_id = (select max(override_id) from boot)") fails e
         and e.cause == :duplicate("handed_out_once")
     }
+  })
+}
+
+test "the database refuses a boot that has the id of another machine's" {
+  with_server(() => {
+    admin = signed_in("admin")
+    id = boot(enroll(admin, "rack-1", "disk"), "disk").int_at("id")
+    lab.add_machine(admin, "rack-2", "disk")
+    expect is_duplicate("""
+      insert into boot (id, machine_id, present, boot_order)
+      values ({id}, 2, array['disk'], array['disk'])
+      """)
   })
 }
