@@ -68,3 +68,32 @@ test "the database refuses a boot that has the id of another machine's" {
       """)
   })
 }
+
+// A migration that reshapes an index can lose one of these without anything else noticing.
+test "nothing that identifies a row can be repeated, whichever machine it's for" {
+  with_server(() => {
+    admin = signed_in("admin")
+    machines = ["rack-1", "rack-2", "rack-3"].map(name => enroll(admin, name, "disk"))
+    _ = set_override(admin, "rack-1", "usb")
+    ids = [0, 1, 0].map(at => boot(machines[at], "usb").int_at("id"))
+    _ = set_override(admin, "rack-1", "dvd")
+
+    expect is_duplicate("insert into machine (name, policy) select name, policy from machine")
+    expect is_duplicate("""
+      insert into pending_override (machine_id, device, set_by)
+      select machine_id, 'usb', set_by from pending_override
+      """)
+    for machine_id in 1..=3 {
+      expect is_duplicate("""
+        insert into boot (machine_id, present, boot_order, override_id)
+        select {machine_id}, present, boot_order, override_id from boot
+        """)
+      for id in ids {
+        expect is_duplicate("""
+          insert into boot (id, machine_id, present, boot_order)
+          values ({id}, {machine_id}, array['dvd'], array['dvd'])
+          """)
+      }
+    }
+  })
+}
