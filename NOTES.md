@@ -13,6 +13,7 @@
 7. An oddly named device never costs a machine its boot order, or changes it.
 8. One technician's idempotency key sets at most one override, even if repeats arrive together.
 9. A save from a page never replaces a policy other than the one that the page showed.
+10. Each new boot has its own id across the lab.
 
 ## Other rules
 - Every boot request is a new boot, even a retry with the same idempotency key. So if the reply that had the override is lost, the machine doesn't get it again. Its page shows the boot that took it, with no report.
@@ -27,7 +28,7 @@
 - The declared fallback is given even if it's absent. That's the only time an order has a device that wasn't reported.
 - A boot's history shows the first ten ignored names, and how many more there were. Each is cut to 64 characters, with `?` for a control character and `�` for half of a surrogate pair.
 - Boots are kept for ever, with no limit for a machine.
-- Boots are numbered across the whole lab, so a machine can tell roughly how often the others boot.
+- Boots are numbered across the whole lab, so a machine can tell roughly how often the others boot. Two that were given one id by hand, before the database refused that, are both kept.
 - A boot's first report is final. Sending the same one again gets 204, and a different one gets 409. A report may come at any time, even after later boots.
 - A machine has one key, which is shown once. Making one takes the technician's password, and ends the last one. That's also how to revoke a key. A request that's still arriving with the last one is refused too. If the page with the new key is lost, the last may have ended anyway, so make another. Reloading that page and resending its form also makes another, which ends the one that it showed.
 - Every technician can see and change every machine. Only an admin adds, disables or enables technicians, or sets a forgotten password, so an admin could sign in as any of them.

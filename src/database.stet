@@ -84,8 +84,8 @@ pub Migrations is db.Schema {
       "boot",
       "old.outcome is null or (new.outcome, new.detail) is not distinct from (old.outcome, old.detail)",
     ).ignorable(),
-    // Boots are always found by their machine, so leave no index on `id` alone. Postgres would walk
-    // that through the whole lab's history to find one machine's latest.
+    // Boots are always found by their machine, so leave no plain index on `id` alone. Postgres
+    // would walk that through the whole lab's history to find one machine's latest.
     db.step(
       "create_boot_key",
       "create unique index concurrently if not exists boot_key on boot (machine_id, id)",
@@ -111,5 +111,24 @@ pub Migrations is db.Schema {
     ).ignorable(),
     // Admins who were added before this all have role 1.
     db.step("create_admin_role", "create sequence admin_role start 2").ignorable(),
+    // A boot's id is unique across the lab. Any that was repeated before this rule is marked and
+    // kept, since boots are final. Postgres only reads a partial index for a statement that has its
+    // condition, so no page can walk this one. Keep `has_repeated_id` out of them.
+    db.step(
+      "add_boot_repeated_id",
+      "alter table boot add column has_repeated_id boolean not null default false",
+    ).ignorable(),
+    db.step(
+      "mark_repeated_boot_ids",
+      """
+        update boot set has_repeated_id = true
+        from (select id, min(machine_id) as machine_id from boot group by id having count(*) > 1) kept
+        where boot.id = kept.id and boot.machine_id <> kept.machine_id
+        """,
+    ).ignorable(),
+    db.step(
+      "create_boot_id_once",
+      "create unique index concurrently if not exists boot_id_once on boot (id) where not has_repeated_id",
+    ),
   ]
 }

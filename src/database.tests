@@ -4,6 +4,7 @@ import server/db { Db }
 import server/scenarios
 import server/test_db
 import ./lab { boot, enroll, order_of, set_override, signed_in, with_server }
+import ./main
 
 with scenarios
 
@@ -95,5 +96,28 @@ test "nothing that identifies a row can be repeated, whichever machine it's for"
           """)
       }
     }
+  })
+}
+
+test "a database from before boots' ids were unique still opens, even if it repeats one" {
+  machines: Sql = """
+    insert into machine (name, policy)
+    select 'rack-' || n, '\{"entries": [], "fallback": "shell"}' from generate_series(1, 3) n
+    """
+  first_boot: Sql =
+    "insert into boot (machine_id, present, boot_order) values (1, array['disk'], array['shell'])"
+  repeat: Sql = "insert into boot (id, machine_id, present, boot_order) values (1, 2, array['dvd'], array['shell'])"
+  inserts = [machines, first_boot, repeat]
+  test_db.run(main.main, Migrations.steps[..17], settings: lab.settings, inserts: inserts, () => {
+    admin = signed_in("admin")
+    for (name, present) in [("rack-1", "disk"), ("rack-2", "dvd")] {
+      expect lab.report(lab.with_key(lab.new_key(admin, name)), 1, "failed").status() == 204
+      expect lab.cells(admin.get("/machines/{name}")).map(row => row[1..].join(" | "))
+        == ["{present} | shell |  | Failed"]
+    }
+
+    expect is_duplicate("""
+      insert into boot (id, machine_id, present, boot_order) values (1, 3, array['usb'], array['usb'])
+      """)
   })
 }
