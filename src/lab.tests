@@ -67,14 +67,14 @@ pub fn policy_form(page: Reply) -> OpenForm {
   OpenForm {
     path: attribute(form, "action"),
     hidden: inputs[1..].map(input => (attribute(input, "name"), attribute(input, "value"))),
-    entries: between(between(form, "<textarea", "</textarea>"), ">", "<").trim_prefix("\n"),
+    entries: unescaped(between(form, "<textarea", "</textarea>").cut('>').1 else ""),
     fallback: attribute(between(form, `<input name="fallback"`, ">"), "value"),
   }
 }
 
-fn attribute(html: Str, name: Str) -> Text {
-  between(html, " {name}=\"", "\"").replace("&quot;", "\"")
-}
+fn attribute(html: Str, name: Str) -> Text { unescaped(between(html, " {name}=\"", "\"")) }
+
+fn unescaped(html: Str) -> Text { html.replace("&quot;", "\"").replace("&#13;", "\r") }
 
 pub fn open_policy(technician: TestClient, name: Str) -> OpenForm {
   policy_form(technician.get("/machines/{name}"))

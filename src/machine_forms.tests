@@ -64,13 +64,14 @@ test "an outdated policy form saves nothing, and leads to a page that can" {
       expect redirects_to(save(admin, OpenForm { ..first, entries: "network" }), "/machines/rack-1")
     }
 
-    refused = save(ann, OpenForm { ..second, fallback: "rescue" })
+    refused =
+      save(ann, OpenForm { ..second, entries: "usb else disk\r\nnetwork", fallback: "rescue" })
     expect refused.status() == 409
     expect refused.body.contains("Saved: network <small>(fallback: shell)")
     expect first_policy(admin) == "network (fallback: shell)"
 
     again = lab.policy_form(refused)
-    expect again.entries == "usb else disk\nnetwork" and again.fallback == "rescue"
+    expect again.entries == "usb else disk\r\nnetwork" and again.fallback == "rescue"
     expect redirects_to(save(ann, again), "/machines/rack-1")
     expect first_policy(admin) == "usb else disk, network (fallback: rescue)"
   })
