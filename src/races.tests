@@ -161,7 +161,8 @@ test "a boot that races the replacing of its key takes the override only if it's
 // Someone with a stolen key could open a request, and hold back its body until an override is set.
 test "a request that signed in before its key was replaced can't boot or report afterward" {
   // The transaction refuses the first. After a longer wait, the server library refuses it sooner.
-  (held_for, refusal) = each((1s, 401), (10s, 503))
+  // It says 401 there only on a route that has raised its limit on the body.
+  (held_for, boot_error, report_status) = each((1s, "key_ended", 401), (10s, "bad_key", 503))
   with_server(() => {
     admin = signed_in("admin")
     machine = enroll(admin, "rack-1", "disk")
@@ -177,7 +178,8 @@ test "a request that signed in before its key was replaced can't boot or report 
         key
       },
     )
-    expect booted.status() == refusal and reported.status() == refusal
+    expect booted.status() == 401 and booted.text_at("error") == boot_error
+    expect reported.status() == report_status
     expect order_of(boot(lab.with_key(key), "disk usb")) == "usb disk"
     expect lab.report(lab.with_key(key), id, "succeeded").status() == 204
   })
