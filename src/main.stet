@@ -46,7 +46,8 @@ claim never uses fleet.cancel_override except [machine_forms.cancel_override]
 claim never uses fleet.set_override except [machine_forms.set_override]
 
 // No other route edits a policy, so none gets round the check for an outdated page.
-claim never uses plan.Plan.set_policy except [machine_forms.set_policy]
+claim never uses plan.Plan.set_policy except [fleet.set_policy]
+claim never uses fleet.set_policy except [machine_forms.set_policy]
 
 // No other route makes or revokes a machine's key, so each takes a technician's password.
 claim never uses api_keys_sql.add except [machine_keys.replace_key]
