@@ -41,7 +41,8 @@ fn explanation(failure: error.Error) -> Text {
     :bad_name | :name_size => "A name needs 1 to 64 bytes, with no slash or invisible character."
     :name_taken => "Someone already has that name."
     :weak_password => "A password needs at least 8 characters, and can't be a well-known one."
-    _ if failure.client_code() == "outranked" => "You can't do that to yourself, or to an admin who wasn't added before you."
+    _ if failure.client_code() == "outranked" =>
+      "You can't do that to yourself, or to an admin who wasn't added before you."
     else => failure.public_message()
   }
 }
