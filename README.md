@@ -58,24 +58,28 @@ The machine asks for its order, and reports on that boot by its id:
 
 ## What's proved, and what's tested
 
-**Proved,** for every policy, override and list of present devices (src/policy.stet and src/plan.stet):
+**Proved,** for every policy, override and list of present devices (src/policy.stet, src/plan.stet and src/presence.stet):
+- A device counts as present exactly when the machine reported its name, whatever odd names came with it.
 - An order is never empty, and has no device twice.
 - If the override's device or any listed device is present, the order has just the present devices that those call for, with the override's first and the rest in policy order. Otherwise it's the declared fallback alone.
 - Answering a boot request hands out the pending override and clears it, so that the next answer comes from the policy alone.
 - Editing the policy or setting another override can't drop or replace a pending one. Canceling removes only the one that it names.
+- An edit that says which policy it was shown replaces no other. It's refused only if the saved policy is neither that one nor the new one. Boots and overrides leave the policy alone.
 
-**Proved for every route,** including any that's added later (src/main.stet lists the functions that may write, and their claims are in src/fleet.stet, src/boot_api.stet and src/machine_keys.stet):
+**Proved for every route,** including any that's added later (src/main.stet lists the functions that may write, and their claims are in src/fleet.stet, src/boot_api.stet, src/machine_forms.stet and src/machine_keys.stet):
 - A change to a machine's plan only ends its override in two ways. A technician cancels that override, or that machine boots and the boot is recorded with it.
 - Setting or canceling an override only succeeds if a plan took that device, or gave up that override.
 - A boot's reply and its row in the history both have the order and the override from that machine's own plan, for the devices that it sent.
+- A policy is only edited with the policy that its form says was shown, if the form names one.
 - A key is only made or replaced after a technician's password has been checked.
 
 **Where those proofs stop.** These are only tested:
 - Locking and loading a plan, saving it just as the change left it, and committing it together with the boot's row.
-- That only the cancel form asks for a cancel, and only `POST /boots` for a boot.
-- That the statements which add a machine and save a report leave overrides alone.
+- That only the cancel form asks for a cancel, and only `POST /boots` for a boot. The same goes for the forms that set an override or a policy.
+- That a page's form names the policy that the page showed. A page that was opened before forms did that saves as a script does.
+- That the statements which add a machine, save a report and rank an admin leave overrides alone.
 - Finding which machine a key or a name belongs to, and saving what a technician typed in a form.
-- Writing the reply as JSON, and reading the history back for the pages.
+- Reading a boot request's names from JSON, writing the reply, and reading the history back for the pages.
 
 They don't cover migrations or other programs, so someone with psql can still delete a pending override.
 
@@ -83,10 +87,14 @@ They don't cover migrations or other programs, so someone with psql can still de
 
 **Checked at run time:**
 - A key is never admitted as a technician, whatever a route's options say.
-- The database refuses to record one override at two boots. It also refuses to edit a pending override, a boot's answer or its first report.
+- The database refuses to record one override at two boots, or a new boot with another's id. It also refuses to edit a pending override, a boot's answer, its ignored names or its first report.
 
 **Only tested,** against Postgres:
-- For generated runs of edits, overrides, cancels, boots, reports, new keys and crashes, the replies and the machines' histories agree with a plain model.
+- For generated runs of edits, overrides, resent idempotency keys, cancels, boots, reports, new keys and crashes, the replies and the machines' histories agree with a plain model.
+- Whatever strings a machine adds to its list, it gets the same answer. Its page shows them cut short and made safe.
+- An idempotency key sets one override, even if its repeats race each other, reach two servers, or follow any single fault.
+- For generated edits from two open pages and a script, a page only replaces the policy that it showed. Of two that save at once, one is refused.
+- For generated starts and account changes, an admin manages just the technicians and the earlier admins. Two admins who are added at once aren't equals.
 - Exactly one of several simultaneous requests gets an override, including when 300 machines ask two servers at once.
 - A boot that races a cancel, a new override, a policy edit or a new key ends as if one came first. So do two different reports of one boot. The tests try some of the possible orders, and not all.
 - An override stays gone after a failed or unreported boot.
