@@ -1,7 +1,7 @@
 # Notes
 
 ## Open questions about the spec
-- **How long may a boot request be?** An oddly named device must never cost a machine its order, but a request needs some limit. Here it's 4 MiB, which fits 1,000 names of about 4,000 bytes, and a longer one gets 413. A request that isn't JSON gets 400, as when a name has raw bytes that aren't UTF-8.
+None.
 
 ## Rules that must always hold
 1. An override is handed out at exactly one boot request, even if several arrive at once. It's gone afterward, whether that boot succeeds, fails or never reports back.
@@ -9,11 +9,15 @@
 3. A boot order has only devices that the machine reported present, in policy order after any override, and none twice.
 4. A machine is never left with nothing to boot. If no listed device is present, the answer is its declared fallback.
 5. Only a machine's own key can fetch or consume its override, or report on its boots.
-6. Only a signed-in technician can see the pages, edit a policy or set an override.
+6. Only a signed-in technician can see the pages, edit a policy, set an override or run a round.
 7. An oddly named device never costs a machine its boot order, or changes it.
 8. One technician's idempotency key sets at most one override, even if repeats arrive together.
 9. A save from a page never replaces a policy other than the one that the page showed.
 10. Each new boot has its own id across the lab.
+11. Starting or retrying a round sets all of its overrides or none, even in a race or a crash, and resending it never sets more.
+12. A round never replaces or cancels an override that isn't its own.
+13. A round shows Succeeded only if the boot that took that machine's latest override in it applied it and reported success.
+14. Starting, retrying or canceling a round fails no request of a machine that's booting.
 
 ## Other rules
 - Every boot request is a new boot, even a retry with the same idempotency key. So if the reply that had the override is lost, the machine doesn't get it again. Its page shows the boot that took it, with no report.
@@ -36,5 +40,12 @@
 - Disabling a technician or an admin ends their sessions. It doesn't end the keys that they made, or cancel their overrides.
 - Machines and accounts are never deleted, and a machine can't be renamed. Its name has up to 64 lower-case letters, digits and `._-`, and begins with a letter or a digit.
 - A policy has at most 100 entries, a boot request 1,000 names, and a report's detail 2,000 characters, none of them NUL. A boot request that's refused, as for anything but a list of strings, leaves the override pending.
-- A page lists 100 machines or 20 boots, and links to the rest. Times are in UTC.
+- A boot request over 4 MiB gets 413. One that isn't JSON gets 400, as when a name has bytes that aren't UTF-8.
+- A round's overrides are ordinary ones, and each links to its round wherever it's shown, even after a retry has followed it.
+- A round's machines are fixed when it starts. A machine's state there comes only from its latest override in that round, and the boot that took it.
+- Rounds are kept for ever, and their names are never used again. A name is formed like a machine's, and may be the same as one.
+- A `*` only stands for the end of a name, and `rack4*` includes a machine that's called just `rack4`. A machine that's listed twice in a retry counts once.
+- Canceling doesn't close a round, and doesn't count as a retry. A machine that's Canceled or has No report can be retried too.
+- A retry's `retries` has to be digits, or it gets 400. An unknown round gets 404 before that.
+- A page lists 100 machines, 20 boots or 20 rounds, and links to the rest. A round's page has all of its machines, and compares their names byte by byte, so `a-10` comes before `a-2`. Times are in UTC.
 - `/healthz` says that the server is running, even while its database is down.
