@@ -93,7 +93,7 @@ fn set_up_machine(name: Str) -> Customer {
   Customer {
     people: [machine],
     staff: [admin, technician],
-    staff_only: ["/", "/machines/*", "/technicians/*", "/account/*", "/logout"],
+    staff_only: ["/", "/machines/*", "/rounds/*", "/technicians/*", "/account/*", "/logout"],
     refused: [(technician, "/boots/*"), (technician, "/technicians/*")],
   }
 }

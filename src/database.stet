@@ -130,5 +130,30 @@ pub Migrations is db.Schema {
       "create_boot_id_once",
       "create unique index concurrently if not exists boot_id_once on boot (id) where not has_repeated_id",
     ),
+    db.step(
+      "create_round",
+      """
+        create table round (
+          id bigserial primary key,
+          name text not null unique,
+          device text not null,
+          started_by text not null references st_member,
+          started_at timestamptz not null default now(),
+          retries bigint not null default 0)
+        """,
+    ).ignorable(),
+    // Every override that a round has set. What became of one is read from the pending overrides
+    // and the boots, so a machine's requests never write to a round.
+    db.step(
+      "create_round_override",
+      """
+        create table round_override (
+          override_id bigint primary key default nextval('pending_override_id_seq'),
+          round_id bigint not null references round,
+          machine_id bigint not null references machine,
+          is_latest boolean not null default true);
+        create unique index round_latest on round_override (round_id, machine_id) where is_latest
+        """,
+    ).ignorable(),
   ]
 }

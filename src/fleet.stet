@@ -1,5 +1,7 @@
 // Every statement about the lab's machines. Each function takes the caller whom it's for, so a
 // route can't reach it without having admitted one.
+part fleet_rounds
+
 import error
 import json { Json }
 import sql { Row }
@@ -11,6 +13,7 @@ import ./access { OwnMachine, Technician }
 import ./plan { Answer, Override, Plan }
 import ./policy { Device, Policy }
 import ./presence { Presence }
+import ./round { Draft }
 
 type Machines {}
 Machines is tables.Shared { name = "machine" }
@@ -273,4 +276,27 @@ fn change_plan<T: Owned, E>(
 
   key = db_group.key(["{machine_id}"])
   db_group.update(edit tx, key, Plan.unloaded(), Plan.tables, _ => true, change).0
+}
+
+// Like `change_plan`, for the machine of each of a round's overrides. It works in batches, since
+// those machines' boots wait until the transaction ends.
+fn change_plans<T: Owned>(
+  edit tx: Tx,
+  overrides: [RoundOverride],
+  change: pure fn(edit Plan, RoundOverride) -> T fails error.Error,
+) -> List<T> {
+  claim never uses Db.write except [db_group.update_each]
+
+  db_group.update_each(
+    edit tx,
+    overrides,
+    Plan.unloaded(),
+    (plan, groups, own) => groups.add(
+      db_group.key(["{own.machine_id}"]),
+      edit plan,
+      Plan.tables,
+      _ => true,
+    ),
+    change,
+  )
 }

@@ -164,3 +164,31 @@ fn without_tags(html: Str) -> Text {
 pub fn boots_with_override() -> Int {
   test_db.rows("select id from boot where override_id is not null").size
 }
+
+// Every round's device is "installer".
+pub fn try_round(technician: TestClient, name: Str, machines: Str, path: Str = "/rounds") -> Reply {
+  submit(technician, path, [("name", name), ("device", "installer"), ("machines", machines)])
+}
+
+pub fn start_round(technician: TestClient, name: Str, machines: Str) {
+  expect redirects_to(try_round(technician, name, machines), "/rounds/{name}")
+}
+
+// A refusal's status, and each thing that its page says is in the way.
+pub fn refusal(page: Reply) -> (Int, List<Text>) {
+  (
+    page.status(),
+    between(page.body, "<ul>", "</ul>").split_text("<li>").list()[1..].map(without_tags),
+  )
+}
+
+pub fn machines_field(page: Reply) -> Text {
+  unescaped(between(page.body, `<textarea name="machines"`, "</textarea>").cut('>').1 else "")
+}
+
+// Each pending override in the lab, as in "a-1 installer".
+pub fn all_pending() -> List<Text> {
+  test_db.rows(
+    "select name, device from pending_override join machine on machine.id = machine_id order by name"
+  ).map(row => row.filter_map(cell => cell).join(" "))
+}

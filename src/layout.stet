@@ -7,6 +7,7 @@ import server/page
 const style: Html = embed "style.html"
 
 const technician_menu: Html = """
+  <a href="/rounds">Rounds</a>
   <a href="/account">Account</a>
   <form method="post" action="/logout"><button>Sign out</button></form>
   """

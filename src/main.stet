@@ -20,21 +20,28 @@ import ./machine_forms
 import ./machine_keys
 import ./machine_pages
 import ./plan
+import ./round_forms
+import ./round_pages
 import ./sessions
 import ./technicians
 
 // An override stays pending until a boot of its own machine records it or a technician cancels it.
 // These hold every route to the functions whose claims say so. Of the other writes, `add` only adds
-// a machine, `report` only saves an outcome, and `next_admin_role` only takes a number.
+// a machine, `report` only saves an outcome, `next_admin_role` only takes a number, and the rest
+// only write the rounds' own tables.
 claim never uses Db.write except [
   fleet.change_plan,
+  fleet.change_plans,
   fleet.save_boot,
   fleet.add,
   fleet.report,
+  fleet.add_round,
+  fleet.add_round_overrides,
   access.next_admin_role,
 ]
 
 claim never uses fleet.change_plan except [fleet.start_boot, fleet.cancel_override, fleet.edit_plan]
+claim never uses fleet.change_plans except [fleet.set_round_overrides]
 claim never uses fleet.save_boot except [fleet.start_boot]
 
 // One handler starts a boot, and one cancels an override. These don't stop another handler in the
@@ -42,8 +49,10 @@ claim never uses fleet.save_boot except [fleet.start_boot]
 claim never uses fleet.start_boot except [boot_api.start_boot]
 claim never uses fleet.cancel_override except [machine_forms.cancel_override]
 
-// No other route sets an override, so none gets round the idempotency keys.
+// No other route sets an override, so none gets past an idempotency key or a round's checks.
 claim never uses fleet.set_override except [machine_forms.set_override]
+claim never uses fleet.set_round_overrides except [fleet.start_round]
+claim never uses fleet.start_round except [round_forms.start]
 
 // No other route edits a policy, so none gets round the check for an outdated page.
 claim never uses plan.Plan.set_policy except [fleet.set_policy]
@@ -63,6 +72,8 @@ fn add_routes(edit router: http.Router<Text>) {
   machine_pages.add_routes(edit router)
   machine_forms.add_routes(edit router)
   machine_keys.add_routes(edit router)
+  round_pages.add_routes(edit router)
+  round_forms.add_routes(edit router)
   boot_api.add_routes(edit router)
   router.health("/healthz", () => true)
 }

@@ -1,0 +1,80 @@
+// The statements about rounds.
+//
+// A round is changed at read committed. A serializable transaction would start over each time that
+// one of its machines booted, and with 1,000 of them it might never finish. So a check here is only
+// good while its lock is held, and `change_plans` has the last word on what's pending.
+part of fleet
+
+type Rounds {}
+Rounds is tables.Shared { name = "round" }
+
+type RoundOverrides {}
+RoundOverrides is tables.Shared { name = "round_override" }
+
+pub fn machine_names(edit tx: Tx, _: Technician) -> List<Text> {
+  tx.all<Text>("select name from {Machines.rows()}")
+}
+
+pub fn start_round(edit tx: Tx, technician: Technician, draft: Draft) {
+  added = add_round(edit tx, technician, draft)
+  refuse_conflicts(edit tx, draft, is_name_used: added is none)
+  id = added else panic("a used name is refused")
+  set_round_overrides(edit tx, technician, id, draft.device, draft.machines)
+}
+
+// Returns its id, or none if the name is used. It waits for any other start that has the name.
+fn add_round(edit tx: Tx, technician: Technician, draft: Draft) -> Int? {
+  tx.execute_one<Int>("""
+    insert into {Rounds.rows()} (name, device, started_by)
+    values ({draft.name}, {draft.device}, {technician.session.id})
+    on conflict (name) do nothing returning id
+    """)
+}
+
+fn refuse_conflicts(edit tx: Tx, draft: Draft, is_name_used: Bool) {
+  busy = tx.all<Text>("""
+    select name from {Machines.rows()} join {PendingOverrides.rows()} on machine_id = machine.id
+    where name = any({draft.machines}) order by name
+    """)
+  used: List<Text> = if is_name_used { ["A round is already called {draft.name}"] } else { [] }
+  round.refuse_if_any(409, used + busy.map(round.has_pending))
+}
+
+// Fails if any of the machines has an override pending, and the transaction then has to fail too.
+fn set_round_overrides(
+  edit tx: Tx,
+  technician: Technician,
+  round_id: Int,
+  device: Device,
+  machines: [Text],
+) {
+  busy = change_plans(edit tx, add_round_overrides(edit tx, round_id, machines), (plan, own) => {
+    claim succeeds
+      and if (old plan).pending is none {
+        result is none
+          and plan.pending is some(set)
+          and set.id == own.override_id
+          and set.device == device
+      } else {
+        result is not none and plan.pending == (old plan).pending
+      }
+
+    if plan.pending is not none { return some(own.name) }
+    plan.set_override(Override { id: own.override_id, device, set_by: technician.session.id })
+    none
+  })
+
+  round.refuse_if_any(409, busy.filter_map(name => name).sorted().map(round.has_pending))
+}
+
+// `name` is the machine's.
+data RoundOverride is Row { machine_id: Int, name: Text, override_id: Int }
+
+fn add_round_overrides(edit tx: Tx, round_id: Int, machines: [Text]) -> List<RoundOverride> {
+  tx.execute_all<RoundOverride>("""
+    insert into {RoundOverrides.rows()} (round_id, machine_id)
+    select {round_id}, id from {Machines.rows()} where name = any({machines})
+    returning machine_id, override_id,
+      (select name from {Machines.rows()} where machine.id = round_override.machine_id) as name
+    """)
+}

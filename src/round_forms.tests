@@ -1,0 +1,90 @@
+import server/scenarios
+import ./lab {
+  all_pending, boot, enroll, order_of, refusal, set_override, signed_in, start_round, submit,
+  try_round, with_server,
+}
+
+with scenarios
+
+test "a round sets an ordinary override on each machine that it matches" {
+  with_server(() => {
+    admin = signed_in("admin")
+    machine = enroll(admin, "a-1", "disk")
+    for name in ["a-2", "b-1", "b-10"] { lab.add_machine(admin, name, "disk") }
+    start_round(lab.hire(admin, "ann"), "week-2", "a-* b-1\r\na-1")
+
+    expect all_pending() == ["a-1 installer", "a-2 installer", "b-1 installer"]
+    expect lab.try_override(admin, "a-1", "usb").status() == 409
+    expect boot(machine, "disk installer").json_at("override")
+      == `{"device":"installer","applied":true}`
+    expect order_of(boot(machine, "disk installer")) == "disk"
+    expect admin.get("/machines/a-1").contains("set by ann")
+  })
+}
+
+test "a round with mistakes names them all, and shows the form as it was typed" {
+  with_server(() => {
+    admin = signed_in("admin")
+    lab.add_machine(admin, "a-1", "disk")
+    _ = set_override(admin, "a-1", "usb")
+    page = submit(admin, "/rounds", [
+      ("name", "Week \"2\""),
+      ("device", "USB"),
+      ("machines", "a-*  c-9\r\n* <i>"),
+    ])
+
+    (status, problems) = refusal(page)
+    expect status == 400
+      and problems[0].starts_with("The name must")
+      and problems[1].starts_with("The device must")
+    expect problems[2..] == [
+      "No machine matches c-9",
+      "A bare * is not allowed. Say how the names begin.",
+      "No machine matches &lt;i&gt;",
+    ]
+    expect page.body.contains(`value="Week &quot;2&quot;"`) and page.body.contains(`value="USB"`)
+    expect lab.machines_field(page) == "a-*  c-9\r\n* &lt;i&gt;"
+
+    expect refusal(try_round(admin, "week-2", " \r\n"))
+      == (400, ["A round needs at least one machine."])
+    expect refusal(submit(admin, "/rounds")).1.size == 3
+    expect refusal(try_round(admin, "week\0", "a-1 a\0*")).0 == 400
+    expect all_pending() == ["a-1 usb"]
+  })
+}
+
+test "a round with a used name or a pending override names them all, and sets nothing" {
+  with_server(() => {
+    admin = signed_in("admin")
+    for name in ["a-1", "a-2", "a-3"] { lab.add_machine(admin, name, "disk") }
+    start_round(admin, "week-1", "a-3")
+    _ = set_override(admin, "a-1", "usb")
+
+    busy: List<Text> = [
+      "a-1 already has an override pending.",
+      "a-3 already has an override pending.",
+    ]
+    expect refusal(try_round(admin, "week-2", "a-*")) == (409, busy)
+    expect refusal(try_round(admin, "week-1", "a-*"))
+      == (409, ["A round is already called week-1"] + busy)
+    expect all_pending() == ["a-1 usb", "a-3 installer"]
+
+    // A refusal doesn't use its name up.
+    start_round(admin, "week-2", "a-2")
+  })
+}
+
+test "resending a round sets nothing more, whatever its idempotency key" {
+  with_server(() => {
+    admin = signed_in("admin")
+    machine = enroll(admin, "a-1", "disk")
+    job = lab.keyed(admin, "job-1")
+    start_round(job, "week-1", "a-1")
+    _ = boot(machine, "disk installer")
+
+    expect refusal(try_round(job, "week-1", "a-1")) == (409, ["A round is already called week-1"])
+    expect all_pending() == []
+    start_round(job, "week-2", "a-1")
+    expect all_pending() == ["a-1 installer"]
+  })
+}
