@@ -15,6 +15,70 @@ pub fn machine_names(edit tx: Tx, _: Technician) -> List<Text> {
   tx.all<Text>("select name from {Machines.rows()}")
 }
 
+pub data Round is Row {
+  id: Int,
+  name: Text,
+  device: Device,
+  started_by: Text,  // a technician's name
+  started_at: Moment,
+}
+
+fn all_rounds() -> sql.Rows<Round> {
+  """
+    select round.id, round.name, device, starter.name as started_by, started_at
+    from {Rounds.rows()}
+    join {members_sql.member_names()} starter on starter.id = round.started_by
+    """
+}
+
+// Fails with 404 if there's no such round.
+pub fn find_round(edit tx: Tx, _: Technician, name: RoundName) -> Round {
+  tx.one<Round>("select * from {all_rounds()} one where name = {name}")
+    else fail error.not_found("No round has that name.")
+}
+
+// One of a round's machines.
+pub data Member is Row {
+  round_id: Int,
+  machine_id: Int,
+  name: Text,
+  progress: Progress,
+  handed_out_at: Moment?,
+  detail: Text?,
+}
+
+// The `limit` makes Postgres look up each boot by its override. It might answer a plain join by
+// reading the whole history.
+fn all_members() -> sql.Rows<Member> {
+  """
+    select round_id, own.machine_id, machine.name,
+      pending_override.id is not distinct from own.override_id as is_pending,
+      taken.is_override_applied as is_applied, taken.outcome, taken.asked_at as handed_out_at, taken.detail
+    from {RoundOverrides.rows()} own
+    join {Machines.rows()} on machine.id = own.machine_id
+    left join {PendingOverrides.rows()} on pending_override.machine_id = own.machine_id
+    left join lateral (
+      select * from {Boots.rows()} where boot.override_id = own.override_id limit 1
+    ) taken on true
+    where own.is_latest
+    """
+}
+
+// By state, and then by name.
+pub fn round_members(edit tx: Tx, _: Technician, round_id: Int) -> List<Member> {
+  tx.all<Member>("select * from {all_members()} one where round_id = {round_id}")
+    .sorted_by(member => (Int(member.progress.state()), member.name[..]))
+}
+
+// Returns those of the machines that have no key. server/api_keys_sql only lists one device's keys
+// at a time, so this reads its table, and round_pages.tests would notice if that changed.
+pub fn keyless(edit tx: Tx, _: Technician, machine_ids: [Int]) -> Set<Int> {
+  Set.of(tx.all<Int>(db.unchecked("""
+    select wanted.id from unnest({machine_ids}::bigint[]) wanted (id)
+    where not exists (select 1 from st_key where holder = 'tenant:device:' || wanted.id)
+    """)))
+}
+
 pub fn start_round(edit tx: Tx, technician: Technician, draft: Draft) {
   added = add_round(edit tx, technician, draft)
   refuse_conflicts(edit tx, draft, is_name_used: added is none)

@@ -192,3 +192,12 @@ pub fn all_pending() -> List<Text> {
     "select name, device from pending_override join machine on machine.id = machine_id order by name"
   ).map(row => row.filter_map(cell => cell).join(" "))
 }
+
+// Each machine on a round's page, in order, as in "a-2 Failed no kernel".
+pub fn round_rows(technician: TestClient, name: Str) -> List<Text> {
+  cells(technician.get("/rounds/{name}")).map(row => "{row.join(" ").trim()}")
+}
+
+pub fn round_counts(technician: TestClient, name: Str) -> Text {
+  between(technician.get("/rounds/{name}").body, `<p id="counts">`, "</p>")
+}

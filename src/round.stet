@@ -1,12 +1,41 @@
 // The rules of a round, which sets one override on many machines.
+import sql { Row }
 import server/http
-import ./fleet { MachineName }
+import ./fleet { MachineName, Outcome }
 import ./policy { Device }
 import ./selection { Selection }
 
 const max_machines = 1_000
 
 pub type RoundName = MachineName
+
+// In the order of a round's page.
+pub table State | label: Str {
+  failed        | "Failed"
+  device_absent | "Device absent"
+  no_report     | "No report"
+  waiting       | "Waiting"
+  canceled      | "Canceled"
+  succeeded     | "Succeeded"
+}
+
+// What became of a machine's latest override in a round. The last two are from the boot that took
+// it, if one has.
+pub data Progress is Row { is_pending: Bool, is_applied: Bool?, outcome: Outcome? }
+
+pub fn Progress.state(self) -> State {
+  // The harm that must never happen: a machine that wasn't reimaged looks as if it was.
+  claim (result is :succeeded) == (@is_applied == some(true) and @outcome == some(:succeeded))
+
+  match (@is_applied, @outcome) {
+    (some(false), _) => :device_absent
+    (some(true), some(:succeeded)) => :succeeded
+    (some(true), some(:failed)) => :failed
+    (some(true), none) => :no_report
+    // An override only ends at a boot or by a cancel.
+    (none, _) => if @is_pending { :waiting } else { :canceled }
+  }
+}
 
 // Why a form changed nothing. There's a sentence for each field, item or machine that's in the way.
 pub data Refusal { status: u16, problems: List<Text> }

@@ -14,5 +14,5 @@
   small { color: #566070 }
   .warning { padding: .5rem .8rem; border-left: 4px solid #b45309; background: #fef3c7 }
   .succeeded { color: #166534 }
-  .failed { color: #b91c1c; font-weight: 600 }
+  .failed, .device_absent { color: #b91c1c; font-weight: 600 }
 </style>
