@@ -31,6 +31,11 @@ fn all_rounds() -> sql.Rows<Round> {
     """
 }
 
+// Newest first.
+pub fn list_rounds(edit tx: Tx, _: Technician, wanted: PageRequest) -> Page<Round> {
+  tx.page<Round>(all_rounds(), "id desc", wanted)
+}
+
 // Fails with 404 if there's no such round.
 pub fn find_round(edit tx: Tx, _: Technician, name: RoundName) -> Round {
   tx.one<Round>("select * from {all_rounds()} one where name = {name}")
@@ -68,6 +73,17 @@ fn all_members() -> sql.Rows<Member> {
 pub fn round_members(edit tx: Tx, _: Technician, round_id: Int) -> List<Member> {
   tx.all<Member>("select * from {all_members()} one where round_id = {round_id}")
     .sorted_by(member => (Int(member.progress.state()), member.name[..]))
+}
+
+// How many of a round's machines have made the same progress.
+pub data Tally is Row { round_id: Int, progress: Progress, machines: Int }
+
+pub fn tallies(edit tx: Tx, _: Technician, round_ids: [Int]) -> List<Tally> {
+  tx.all<Tally>("""
+    select round_id, is_pending, is_applied, outcome, count(*) as machines
+    from {all_members()} one where round_id = any({round_ids})
+    group by round_id, is_pending, is_applied, outcome
+    """)
 }
 
 // Returns those of the machines that have no key. server/api_keys_sql only lists one device's keys

@@ -2,19 +2,51 @@
 import markup
 import server/db { Tx }
 import server/http { Response }
+import server/owned { Wanted }
 import server/verbs { Verbs }
 import ./access { Technician }
-import ./fleet { Member }
+import ./fleet { Member, Round, Tally }
 import ./layout
 import ./round { Refusal, RoundName, StartForm, State }
 
 pub fn add_routes(edit router: http.Router<Text>) {
-  router.read("GET /rounds", show_rounds)
+  router.query("GET /rounds", show_rounds)
   router.query("GET /rounds/:name", show_round)
 }
 
-fn show_rounds(_: Technician) -> Response {
-  layout.show("Rounds", "<h2>Start a round</h2>{start_form(StartForm {})}")
+fn show_rounds(technician: Technician, edit tx: Tx, paging: Wanted<20>) -> Response {
+  rounds = fleet.list_rounds(edit tx, technician, paging.page())
+  tallies = fleet.tallies(edit tx, technician, rounds.items.map(listed => listed.id))
+  headings: [Str] = ["Round", "Device", "Started", "Machines"]
+  rows = rounds.items.map(
+    listed => round_row(listed, tallies.filter(tally => tally.round_id == listed.id))
+  )
+  layout.show(
+    "Rounds",
+    """
+      {layout.paged_table(headings, rows, rounds.next, "No rounds yet.")}
+      <h2>Start a round</h2>
+      {start_form(StartForm {})}
+      """,
+  )
+}
+
+fn round_row(listed: Round, tallies: [Tally]) -> Html {
+  summary = counts(
+    state => tallies.filter(tally => tally.progress.state() == state).sum(tally => tally.machines)
+  )
+  """
+    <tr>
+      <td><a href="/rounds/{listed.name}">{listed.name}</a></td>
+      <td>{listed.device}</td>
+      <td>{layout.time(listed.started_at)} <small>by {listed.started_by}</small></td>
+      <td>{summary}</td>
+    </tr>
+    """
+}
+
+fn counts(count_of: fn(State) -> Int) -> Text {
+  State.all.map(state => "{count_of(state)} {state.label}").join(", ")
 }
 
 pub fn show_refused_start(refusal: Refusal, typed: StartForm) -> Response {
@@ -44,14 +76,12 @@ fn show_round(technician: Technician, edit tx: Tx, name: RoundName) -> Response 
   members = fleet.round_members(edit tx, technician, found.id)
   keyless = fleet.keyless(edit tx, technician, members.map(member => member.machine_id))
   rows = members.map(member => member_row(member, has_key: not keyless.has(member.machine_id)))
-  counts = State.all.map(
-    state => "{members.count(member => member.progress.state() == state)} {state.label}"
-  )
+  summary = counts(state => members.count(member => member.progress.state() == state))
   layout.show(
     "Round {name}",
     """
       <p><b>{found.device}</b>, started by {found.started_by}, {layout.time(found.started_at)}</p>
-      <p id="counts">{counts.join(", ")}</p>
+      <p id="counts">{summary}</p>
       {layout.paged_table(["Machine", "State", "Details"], rows, none, "")}
       """,
   )

@@ -39,6 +39,7 @@ test "a round's page lists its machines by state, and then by name" {
     ]
     expect round_counts(admin, "week-2")
       == "1 Failed, 2 Device absent, 1 No report, 3 Waiting, 1 Canceled, 1 Succeeded"
+    expect lab.cells(admin.get("/rounds"))[0][3] == round_counts(admin, "week-2")
     expect admin.get("/rounds/week-2").body
       .contains("<b>installer</b>, started by ann, 2027-03-01 09:")
 
@@ -66,5 +67,29 @@ test "other boots, overrides and rounds don't change a machine's state in a roun
     _ = report(machine, boot(machine, "disk installer").int_at("id"), "succeeded")
     expect round_rows(admin, "first") == ["a-1 Failed no kernel"]
     expect round_rows(admin, "second") == ["a-1 Succeeded"]
+  })
+}
+
+test "the menu links to the rounds, which are listed newest first with their own counts" {
+  with_server(() => {
+    admin = signed_in("admin")
+    machine = enroll(admin, "a-1", "disk")
+    expect admin.get("/").body.contains(`<a href="/rounds">`)
+    expect admin.get("/rounds").contains("No rounds yet.")
+    for n in 1..=21 {
+      start_round(admin, "week-{n}", "a-1")
+      if n < 21 { _ = boot(machine, "disk") }
+    }
+
+    page = admin.get("/rounds")
+    rows = lab.cells(page)
+    expect rows.map(row => copy row[0]) == List.filled_by(20, n => "week-{21 - n}")
+    expect rows[0][1] == "installer" and rows[0][2].ends_with("UTC by admin")
+    expect rows[..2].map(row => copy row[3]) == [
+      "0 Failed, 0 Device absent, 0 No report, 1 Waiting, 0 Canceled, 0 Succeeded",
+      "0 Failed, 1 Device absent, 0 No report, 0 Waiting, 0 Canceled, 0 Succeeded",
+    ]
+    rest = admin.get("/rounds?after={lab.between(page.body, "href='?after=", "'")}")
+    expect lab.cells(rest).map(row => copy row[0]) == ["week-1"]
   })
 }
