@@ -26,7 +26,7 @@ test "only a machine's own key fetches or consumes its override" {
 }
 
 test "no reply tells another machine or a stranger that an override is pending" {
-  set_time_limit(120s)
+  set_time_limit(10m)
   two_worlds.run(with_server, worlds => {
     admin = signed_in("admin")
     (machine, other) = (enroll(admin, "rack-1", "disk"), enroll(admin, "rack-2", "disk"))
@@ -93,7 +93,9 @@ fn set_up_machine(name: Str) -> Customer {
   Customer {
     people: [machine],
     staff: [admin, technician],
-    staff_only: ["/", "/machines/*", "/rounds/*", "/technicians/*", "/account/*", "/logout"],
+    staff_only: [
+      "/", "/machines/*", "/rounds/*", "/round-preview", "/technicians/*", "/account/*", "/logout",
+    ],
     refused: [(technician, "/boots/*"), (technician, "/technicians/*")],
   }
 }

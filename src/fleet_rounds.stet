@@ -95,6 +95,12 @@ pub fn keyless(edit tx: Tx, _: Technician, machine_ids: [Int]) -> Set<Int> {
     """)))
 }
 
+// Fails as `start_round` would.
+pub fn preview_round(edit tx: Tx, _: Technician, draft: Draft) {
+  namesake = tx.one<Int>("select id from {Rounds.rows()} where name = {draft.name}")
+  refuse_conflicts(edit tx, draft, is_name_used: namesake is not none)
+}
+
 pub fn start_round(edit tx: Tx, technician: Technician, draft: Draft) {
   added = add_round(edit tx, technician, draft)
   refuse_conflicts(edit tx, draft, is_name_used: added is none)

@@ -1,5 +1,5 @@
 // What the forms on the rounds' pages do. fleet_rounds.stet says why they aren't serializable.
-import server/db
+import server/db { Tx }
 import server/http { Response }
 import server/verbs { Verbs }
 import ./access { Technician }
@@ -7,7 +7,20 @@ import ./fleet
 import ./round { Refusal, StartForm }
 import ./round_pages
 
-pub fn add_routes(edit router: http.Router<Text>) { router.write("POST /rounds", start) }
+pub fn add_routes(edit router: http.Router<Text>) {
+  router.query("POST /round-preview", preview)
+  router.write("POST /rounds", start)
+}
+
+fn preview(technician: Technician, edit tx: Tx, form: StartForm) -> Response {
+  {
+    draft = form.draft(fleet.machine_names(edit tx, technician))
+    fleet.preview_round(edit tx, technician, draft)
+    round_pages.show_preview(draft)
+  } catch Refusal(refusal) {
+    round_pages.show_refused_start(refusal, form)
+  }
+}
 
 fn start(technician: Technician, form: StartForm) -> Response {
   db.read_committed(tx => {

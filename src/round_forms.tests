@@ -23,11 +23,12 @@ test "a round sets an ordinary override on each machine that it matches" {
 }
 
 test "a round with mistakes names them all, and shows the form as it was typed" {
+  path: Str = each("/rounds", "/round-preview")
   with_server(() => {
     admin = signed_in("admin")
     lab.add_machine(admin, "a-1", "disk")
     _ = set_override(admin, "a-1", "usb")
-    page = submit(admin, "/rounds", [
+    page = submit(admin, path, [
       ("name", "Week \"2\""),
       ("device", "USB"),
       ("machines", "a-*  c-9\r\n* <i>"),
@@ -45,15 +46,16 @@ test "a round with mistakes names them all, and shows the form as it was typed" 
     expect page.body.contains(`value="Week &quot;2&quot;"`) and page.body.contains(`value="USB"`)
     expect lab.machines_field(page) == "a-*  c-9\r\n* &lt;i&gt;"
 
-    expect refusal(try_round(admin, "week-2", " \r\n"))
+    expect refusal(try_round(admin, "week-2", " \r\n", path))
       == (400, ["A round needs at least one machine."])
-    expect refusal(submit(admin, "/rounds")).1.size == 3
-    expect refusal(try_round(admin, "week\0", "a-1 a\0*")).0 == 400
+    expect refusal(submit(admin, path)).1.size == 3
+    expect refusal(try_round(admin, "week\0", "a-1 a\0*", path)).0 == 400
     expect all_pending() == ["a-1 usb"]
   })
 }
 
 test "a round with a used name or a pending override names them all, and sets nothing" {
+  path: Str = each("/rounds", "/round-preview")
   with_server(() => {
     admin = signed_in("admin")
     for name in ["a-1", "a-2", "a-3"] { lab.add_machine(admin, name, "disk") }
@@ -64,8 +66,8 @@ test "a round with a used name or a pending override names them all, and sets no
       "a-1 already has an override pending.",
       "a-3 already has an override pending.",
     ]
-    expect refusal(try_round(admin, "week-2", "a-*")) == (409, busy)
-    expect refusal(try_round(admin, "week-1", "a-*"))
+    expect refusal(try_round(admin, "week-2", "a-*", path)) == (409, busy)
+    expect refusal(try_round(admin, "week-1", "a-*", path))
       == (409, ["A round is already called week-1"] + busy)
     expect all_pending() == ["a-1 usb", "a-3 installer"]
 
@@ -86,5 +88,24 @@ test "resending a round sets nothing more, whatever its idempotency key" {
     expect all_pending() == []
     start_round(job, "week-2", "a-1")
     expect all_pending() == ["a-1 installer"]
+  })
+}
+
+test "a preview spells out the machines, and sets nothing" {
+  with_server(() => {
+    admin = signed_in("admin")
+    for name in ["a-2", "a-1", "b-1"] { lab.add_machine(admin, name, "disk") }
+    expect admin.get("/rounds").body.contains(`formaction="/round-preview"`)
+    page = try_round(admin, "week-2", "a-* a-1", "/round-preview")
+
+    expect page.status() == 200 and page.contains("This matches 2 machines.")
+    expect page.body.contains(`value="week-2"`) and page.body.contains(`value="installer"`)
+    expect lab.machines_field(page) == "a-1\na-2"
+    expect all_pending() == [] and admin.get("/rounds/week-2").status() == 404
+
+    // So a machine that's added meanwhile isn't reimaged unseen.
+    lab.add_machine(admin, "a-3", "disk")
+    start_round(admin, "week-2", lab.machines_field(page))
+    expect all_pending() == ["a-1 installer", "a-2 installer"]
   })
 }

@@ -7,7 +7,7 @@ import server/verbs { Verbs }
 import ./access { Technician }
 import ./fleet { Member, Round, Tally }
 import ./layout
-import ./round { Refusal, RoundName, StartForm, State }
+import ./round { Draft, Refusal, RoundName, StartForm, State }
 
 pub fn add_routes(edit router: http.Router<Text>) {
   router.query("GET /rounds", show_rounds)
@@ -49,6 +49,17 @@ fn counts(count_of: fn(State) -> Int) -> Text {
   State.all.map(state => "{count_of(state)} {state.label}").join(", ")
 }
 
+pub fn show_preview(draft: Draft) -> Response {
+  form = StartForm { name: draft.name, device: draft.device, machines: draft.machines.join("\n") }
+  layout.show(
+    "Start a round",
+    """
+      <p>This matches {draft.machines.size.with_noun("machine", "machines")}. Nothing has been set yet.</p>
+      {start_form(form)}
+      """,
+  )
+}
+
 pub fn show_refused_start(refusal: Refusal, typed: StartForm) -> Response {
   layout.show("Start a round", "{problem_list(refusal)}{start_form(typed)}", status: refusal.status)
 }
@@ -67,6 +78,7 @@ fn start_form(form: StartForm) -> Html {
       <label>Machines <small>Separate them with spaces or lines. “rack4-*” means all that begin with “rack4-”</small>
         <textarea name="machines" rows="8" required>{form.machines}</textarea></label>
       <button>Start round</button>
+      <button formaction="/round-preview">Preview</button>
     </form>
     """
 }
