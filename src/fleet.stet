@@ -47,12 +47,20 @@ pub fn find(edit tx: Tx, _: Technician, name: MachineName) -> Machine {
     else fail error.not_found("No machine has that name.")
 }
 
-pub data Pending is Row { machine_id: Int, id: Int, device: Text, set_by: Text, set_at: Moment }
+pub data Pending is Row {
+  machine_id: Int,
+  id: Int,
+  device: Text,
+  set_by: Text,
+  set_at: Moment,
+  round_name: Text?,
+}
 
 // Returns these machines' pending overrides, by machine. `set_by` is a technician's name.
 pub fn pending_overrides(edit tx: Tx, _: Technician, machine_ids: [Int]) -> Map<Int, Pending> {
   found = tx.all<Pending>("""
-    select machine_id, pending_override.id, device, setter.name as set_by, set_at
+    select machine_id, pending_override.id, device, setter.name as set_by, set_at,
+      (select name from {override_rounds()} its where its.override_id = pending_override.id) as round_name
     from {PendingOverrides.rows()}
     join {members_sql.member_names()} setter on setter.id = pending_override.set_by
     where machine_id = any({machine_ids})
@@ -216,6 +224,7 @@ pub data Boot is Row {
   boot_order: List<Text>,
   override_device: Text?,
   override_set_by: Text?,  // a technician's name
+  round_name: Text?,
   is_override_applied: Bool,
   outcome: Outcome?,
   detail: Text,
@@ -224,7 +233,8 @@ pub data Boot is Row {
 fn all_boots() -> sql.Rows<Boot> {
   """
     select boot.id, machine_id, asked_at, present, ignored, more_ignored, boot_order, override_device,
-      setter.name as override_set_by, is_override_applied, outcome, detail
+      setter.name as override_set_by, is_override_applied, outcome, detail,
+      (select name from {override_rounds()} its where its.override_id = boot.override_id) as round_name
     from {Boots.rows()}
     left join {members_sql.member_names()} setter on setter.id = boot.override_set_by
     """

@@ -42,6 +42,13 @@ pub fn find_round(edit tx: Tx, _: Technician, name: RoundName) -> Round {
     else fail error.not_found("No round has that name.")
 }
 
+data OverrideRound is Row { override_id: Int, name: Text }
+
+// The round of each override that has one, even if a retry has followed it.
+fn override_rounds() -> sql.Rows<OverrideRound> {
+  "select override_id, name from {RoundOverrides.rows()} join {Rounds.rows()} on round.id = round_id"
+}
+
 // One of a round's machines.
 pub data Member is Row {
   round_id: Int,

@@ -201,3 +201,7 @@ pub fn round_rows(technician: TestClient, name: Str) -> List<Text> {
 pub fn round_counts(technician: TestClient, name: Str) -> Text {
   between(technician.get("/rounds/{name}").body, `<p id="counts">`, "</p>")
 }
+
+pub fn linked_rounds(page: Reply) -> List<Text> {
+  page.body.split_text(`href="/rounds/`).list()[1..].map(rest => "{rest.cut('"').0}")
+}

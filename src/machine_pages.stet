@@ -58,7 +58,13 @@ fn policy_summary(policy: Policy) -> Html {
 }
 
 fn override_summary(pending: Pending) -> Html {
-  "<b>{pending.device}</b> <small>set by {pending.set_by}, {layout.time(pending.set_at)}</small>"
+  setter: Html = "{pending.set_by}{round_link(pending.round_name)}"
+  "<b>{pending.device}</b> <small>set by {setter}, {layout.time(pending.set_at)}</small>"
+}
+
+fn round_link(round_name: Text?) -> Html {
+  name = round_name else return ""
+  " in round <a href=\"/rounds/{name}\">{name}</a>"
 }
 
 fn boot_summary(boot: Boot) -> Html {
@@ -191,7 +197,7 @@ fn consumed_override(boot: Boot) -> Html {
     " <span class='failed'>was absent, so not applied</span>"
   }
 
-  "<b>{device}</b>{note} <small>set by {set_by}</small>"
+  "<b>{device}</b>{note} <small>set by {set_by}{round_link(boot.round_name)}</small>"
 }
 
 fn key_section(machine: Machine) -> Html {

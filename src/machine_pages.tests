@@ -1,5 +1,7 @@
 import server/scenarios { Reply }
-import ./lab { between, boot, cells, enroll, report, set_override, signed_in, with_server }
+import ./lab {
+  between, boot, cells, enroll, linked_rounds, report, set_override, signed_in, with_server,
+}
 
 with scenarios
 
@@ -55,5 +57,25 @@ test "long lists go on to another page" {
     lab.add_machine(admin, "b", "disk")
     first = admin.get("/?limit=1")
     expect cells(admin.get("/{next_page(first)}")).map(row => copy row[0]) == ["b"]
+  })
+}
+
+test "a round's override links to that round, whether it's pending or in the history" {
+  with_server(() => {
+    admin = signed_in("admin")
+    machine = enroll(admin, "rack-1", "disk")
+    _ = set_override(admin, "rack-1", "usb")
+    expect linked_rounds(admin.get("/")) == []
+    _ = boot(machine, "usb")
+    lab.start_round(admin, "first", "rack-1")
+    _ = boot(machine, "disk")
+    lab.start_round(admin, "second", "rack-1")
+
+    for path in ["/", "/machines/rack-1"] {
+      expect linked_rounds(admin.get(path)) == ["second", "first"]
+    }
+
+    expect cells(admin.get("/machines/rack-1")).map(row => copy row[3])
+      == ["installer was absent, so not applied set by admin in round first", "usb set by admin"]
   })
 }
