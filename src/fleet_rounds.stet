@@ -54,6 +54,7 @@ pub data Member is Row {
   round_id: Int,
   machine_id: Int,
   name: Text,
+  override_id: Int,
   progress: Progress,
   handed_out_at: Moment?,
   detail: Text?,
@@ -63,7 +64,7 @@ pub data Member is Row {
 // reading the whole history.
 fn all_members() -> sql.Rows<Member> {
   """
-    select round_id, own.machine_id, machine.name,
+    select round_id, own.machine_id, machine.name, own.override_id,
       pending_override.id is not distinct from own.override_id as is_pending,
       taken.is_override_applied as is_applied, taken.outcome, taken.asked_at as handed_out_at, taken.detail
     from {RoundOverrides.rows()} own
@@ -131,6 +132,27 @@ fn refuse_conflicts(edit tx: Tx, draft: Draft, is_name_used: Bool) {
     """)
   used: List<Text> = if is_name_used { ["A round is already called {draft.name}"] } else { [] }
   round.refuse_if_any(409, used + busy.map(round.has_pending))
+}
+
+pub fn cancel_round(edit tx: Tx, technician: Technician, name: RoundName) {
+  locked = lock_round(edit tx, technician, name)
+  waiting = tx.all<RoundOverride>("""
+    select * from {all_members()} one where round_id = {locked.id} and is_pending
+    """)
+  _ = change_plans(edit tx, waiting, (plan, own) => {
+    // By now the machine may have booted, and been given an override that isn't the round's.
+    claim succeeds
+      and plan.pending
+        == if (old plan).pending?.id == some(own.override_id) { none } else { (old plan).pending }
+
+    if plan.pending?.id == some(own.override_id) { plan.cancel_override(own.override_id) }
+  })
+}
+
+// Like `find_round`, but first waits for any other change to the round.
+fn lock_round(edit tx: Tx, technician: Technician, name: RoundName) -> Round {
+  _ = tx.one<Int>("select id from {Rounds.rows()} where name = {name} for update")
+  find_round(edit tx, technician, name)
 }
 
 // Fails if any of the machines has an override pending, and the transaction then has to fail too.

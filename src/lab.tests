@@ -135,6 +135,10 @@ pub fn keyed(technician: TestClient, idempotency_key: Str) -> TestClient {
 // Sets an override, and returns the path that cancels it.
 pub fn set_override(technician: TestClient, name: Str, device: Str) -> Text {
   expect redirects_to(try_override(technician, name, device), "/machines/{name}")
+  cancel_path(technician, name)
+}
+
+pub fn cancel_path(technician: TestClient, name: Str) -> Text {
   id = between(technician.get("/machines/{name}").body, "/override/", "/cancel")
   "/machines/{name}/override/{id}/cancel"
 }

@@ -41,13 +41,14 @@ claim never uses Db.write except [
 ]
 
 claim never uses fleet.change_plan except [fleet.start_boot, fleet.cancel_override, fleet.edit_plan]
-claim never uses fleet.change_plans except [fleet.set_round_overrides]
+claim never uses fleet.change_plans except [fleet.set_round_overrides, fleet.cancel_round]
 claim never uses fleet.save_boot except [fleet.start_boot]
 
-// One handler starts a boot, and one cancels an override. These don't stop another handler in the
-// same module from calling it.
+// One handler starts a boot, one cancels an override, and one cancels a round's. These don't stop
+// another handler in the same module from calling it.
 claim never uses fleet.start_boot except [boot_api.start_boot]
 claim never uses fleet.cancel_override except [machine_forms.cancel_override]
+claim never uses fleet.cancel_round except [round_forms.cancel]
 
 // No other route sets an override, so none gets past an idempotency key or a round's checks.
 claim never uses fleet.set_override except [machine_forms.set_override]

@@ -4,12 +4,13 @@ import server/http { Response }
 import server/verbs { Verbs }
 import ./access { Technician }
 import ./fleet
-import ./round { Refusal, StartForm }
+import ./round { Refusal, RoundName, StartForm }
 import ./round_pages
 
 pub fn add_routes(edit router: http.Router<Text>) {
   router.query("POST /round-preview", preview)
   router.write("POST /rounds", start)
+  router.write("POST /rounds/:name/cancel", cancel)
 }
 
 fn preview(technician: Technician, edit tx: Tx, form: StartForm) -> Response {
@@ -29,5 +30,12 @@ fn start(technician: Technician, form: StartForm) -> Response {
     return round_pages.show_refused_start(refusal, form)
   }
 
-  http.redirect("/rounds/{form.name}")
+  back_to(form.name)
 }
+
+fn cancel(technician: Technician, name: RoundName) -> Response {
+  db.read_committed(tx => fleet.cancel_round(edit tx, technician, name))
+  back_to(name)
+}
+
+fn back_to(name: Str) -> Response { http.redirect("/rounds/{name}") }

@@ -109,3 +109,24 @@ test "a preview spells out the machines, and sets nothing" {
     expect all_pending() == ["a-1 installer", "a-2 installer"]
   })
 }
+
+test "canceling a round cancels its pending overrides, and no others" {
+  with_server(() => {
+    admin = signed_in("admin")
+    machines = ["a-1", "a-2", "a-3"].map(name => enroll(admin, name, "disk"))
+    start_round(admin, "first", "a-*")
+    for machine in machines[..2] { _ = boot(machine, "disk") }
+    _ = set_override(admin, "a-1", "installer")
+    start_round(admin, "second", "a-2")
+
+    expect admin.get("/rounds/first").body.contains(`action="/rounds/first/cancel"`)
+    for _ in 0..2 {
+      expect lab.redirects_to(submit(admin, "/rounds/first/cancel"), "/rounds/first")
+      expect all_pending() == ["a-1 installer", "a-2 installer"]
+      expect lab.round_rows(admin, "first")
+        == ["a-1 Device absent", "a-2 Device absent", "a-3 Canceled"]
+    }
+
+    expect submit(admin, "/rounds/third/cancel").status() == 404
+  })
+}

@@ -94,6 +94,9 @@ fn show_round(technician: Technician, edit tx: Tx, name: RoundName) -> Response 
     """
       <p><b>{found.device}</b>, started by {found.started_by}, {layout.time(found.started_at)}</p>
       <p id="counts">{summary}</p>
+      <form method="post" action="/rounds/{name}/cancel">
+        <p><button>Cancel pending overrides</button></p>
+      </form>
       {layout.paged_table(["Machine", "State", "Details"], rows, none, "")}
       """,
   )

@@ -13,8 +13,7 @@ test "a round's page lists its machines by state, and then by name" {
     start_round(lab.hire(admin, "ann"), "week-2", "a-*")
 
     _ = report(machines[0], boot(machines[0], "installer").int_at("id"), "succeeded", "fine")
-    id = lab.between(admin.get("/machines/a-1").body, "/override/", "/cancel")
-    expect submit(admin, "/machines/a-1/override/{id}/cancel").status() == 303
+    expect submit(admin, lab.cancel_path(admin, "a-1")).status() == 303
     _ = report(machines[4], boot(machines[4], "disk").int_at("id"), "succeeded")
     _ = report(machines[5], boot(machines[5], "disk").int_at("id"), "failed", "no disk")
     _ = report(
