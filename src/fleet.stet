@@ -13,7 +13,7 @@ import ./access { OwnMachine, Technician }
 import ./plan { Answer, Override, Plan }
 import ./policy { Device, Policy }
 import ./presence { Presence }
-import ./round { Draft, Progress, RoundName }
+import ./round { Draft, Progress, RetryForm, RoundName }
 
 type Machines {}
 Machines is tables.Shared { name = "machine" }

@@ -21,11 +21,12 @@ pub data Round is Row {
   device: Device,
   started_by: Text,  // a technician's name
   started_at: Moment,
+  retries: Int,
 }
 
 fn all_rounds() -> sql.Rows<Round> {
   """
-    select round.id, round.name, device, starter.name as started_by, started_at
+    select round.id, round.name, device, starter.name as started_by, started_at, retries
     from {Rounds.rows()}
     join {members_sql.member_names()} starter on starter.id = round.started_by
     """
@@ -58,20 +59,22 @@ pub data Member is Row {
   progress: Progress,
   handed_out_at: Moment?,
   detail: Text?,
+  has_pending: Bool,  // from this round or not
 }
 
 // The `limit` makes Postgres look up each boot by its override. It might answer a plain join by
 // reading the whole history.
-fn all_members() -> sql.Rows<Member> {
+fn all_members(boot_lock: sql.Fragment<Member> = "") -> sql.Rows<Member> {
   """
     select round_id, own.machine_id, machine.name, own.override_id,
       pending_override.id is not distinct from own.override_id as is_pending,
+      pending_override.id is not null as has_pending,
       taken.is_override_applied as is_applied, taken.outcome, taken.asked_at as handed_out_at, taken.detail
     from {RoundOverrides.rows()} own
     join {Machines.rows()} on machine.id = own.machine_id
     left join {PendingOverrides.rows()} on pending_override.machine_id = own.machine_id
     left join lateral (
-      select * from {Boots.rows()} where boot.override_id = own.override_id limit 1
+      select * from {Boots.rows()} where boot.override_id = own.override_id limit 1 {boot_lock}
     ) taken on true
     where own.is_latest
     """
@@ -131,7 +134,29 @@ fn refuse_conflicts(edit tx: Tx, draft: Draft, is_name_used: Bool) {
     where name = any({draft.machines}) order by name
     """)
   used: List<Text> = if is_name_used { ["A round is already called {draft.name}"] } else { [] }
-  round.refuse_if_any(409, used + busy.map(round.has_pending))
+  round.refuse_if_any(409, used + busy.map(round.already_pending))
+}
+
+pub fn retry_round(edit tx: Tx, technician: Technician, name: RoundName, form: RetryForm) {
+  locked = lock_round(edit tx, technician, name)
+
+  // A report waits for this lock, so no machine succeeds between the check and the commit.
+  members = tx.all<Member>("""
+    select * from {all_members("for share")} one where round_id = {locked.id}
+    """)
+  machines = form.chosen(members, locked.retries).map(member => copy member.name)
+  record_retry(edit tx, locked.id, machines)
+  set_round_overrides(edit tx, technician, locked.id, locked.device, machines)
+}
+
+// Counts the retry, and stops following these machines' earlier overrides.
+fn record_retry(edit tx: Tx, round_id: Int, machines: [Text]) {
+  tx.must_change("update {Rounds.rows()} set retries = retries + 1 where id = {round_id}")
+  tx.must_change("""
+    update {RoundOverrides.rows()} set is_latest = false
+    where round_id = {round_id} and is_latest
+      and machine_id in (select machine.id from {Machines.rows()} where machine.name = any({machines}))
+    """)
 }
 
 pub fn cancel_round(edit tx: Tx, technician: Technician, name: RoundName) {
@@ -179,7 +204,7 @@ fn set_round_overrides(
     none
   })
 
-  round.refuse_if_any(409, busy.filter_map(name => name).sorted().map(round.has_pending))
+  round.refuse_if_any(409, busy.filter_map(name => name).sorted().map(round.already_pending))
 }
 
 // `name` is the machine's.

@@ -209,3 +209,13 @@ pub fn round_counts(technician: TestClient, name: Str) -> Text {
 pub fn linked_rounds(page: Reply) -> List<Text> {
   page.body.split_text(`href="/rounds/`).list()[1..].map(rest => "{rest.cut('"').0}")
 }
+
+pub fn retry(technician: TestClient, name: Str, machines: Str, retries: Int) -> Reply {
+  submit(technician, "/rounds/{name}/retry", [("machines", machines), ("retries", "{retries}")])
+}
+
+// What a round's page fills in for `machines` and `retries`.
+pub fn retry_form(technician: TestClient, name: Str) -> (Text, Text) {
+  page = technician.get("/rounds/{name}")
+  (machines_field(page), attribute(between(page.body, `name="retries"`, ">"), "value"))
+}

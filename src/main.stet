@@ -37,6 +37,7 @@ claim never uses Db.write except [
   fleet.report,
   fleet.add_round,
   fleet.add_round_overrides,
+  fleet.record_retry,
   access.next_admin_role,
 ]
 
@@ -52,8 +53,9 @@ claim never uses fleet.cancel_round except [round_forms.cancel]
 
 // No other route sets an override, so none gets past an idempotency key or a round's checks.
 claim never uses fleet.set_override except [machine_forms.set_override]
-claim never uses fleet.set_round_overrides except [fleet.start_round]
+claim never uses fleet.set_round_overrides except [fleet.start_round, fleet.retry_round]
 claim never uses fleet.start_round except [round_forms.start]
+claim never uses fleet.retry_round except [round_forms.retry]
 
 // No other route edits a policy, so none gets round the check for an outdated page.
 claim never uses plan.Plan.set_policy except [fleet.set_policy]

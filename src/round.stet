@@ -1,7 +1,7 @@
 // The rules of a round, which sets one override on many machines.
 import sql { Row }
 import server/http
-import ./fleet { MachineName, Outcome }
+import ./fleet { MachineName, Member, Outcome }
 import ./policy { Device }
 import ./selection { Selection }
 
@@ -96,4 +96,46 @@ fn matches_nothing(item: Str) -> Text {
   }
 }
 
-pub fn has_pending(machine: Str) -> Text { "{machine} already has an override pending." }
+// The form that retries some of a round's machines, as it was typed.
+pub data RetryForm { machines: Text = "", retries: Text = "" }
+pub RetryForm is http.Form
+
+// Returns the members to retry, in a round that has had `retries` already.
+pub fn RetryForm.chosen(self, members: [Member], retries: Int) -> List<Member> {
+  claim if succeeds { @retries.to_u64() is some(sent) and sent == retries }
+
+  // The harm that must never happen: a machine that's done, or isn't listed, is reimaged.
+  claim if succeeds {
+    every member in result {
+      members.has(member)
+        and selection.items(@machines).has(member.name)
+        and member.progress.state() != :succeeded
+        and not member.has_pending
+    }
+  }
+
+  items = selection.items(@machines)
+  sent = @retries.to_u64()
+  names = Set.of(members.map(member => copy member.name))
+  var mistakes =
+    items.filter(item => not names.has(item)).map(item => "This round has no machine called {item}")
+  if items.is_empty() { mistakes.push("A retry needs at least one machine.") }
+  if sent is none { mistakes.push("The field “retries” must be a whole number.") }
+  refuse_if_any(400, mistakes)
+
+  chosen = members.filter(member => items.has(member.name))
+  var conflicts = chosen.filter_map(obstacle).sorted()
+  if sent is some(count) and count != retries {
+    conflicts.push("This form is out of date, or was sent already: “retries” is now {retries}.")
+  }
+
+  refuse_if_any(409, conflicts)
+  chosen
+}
+
+fn obstacle(member: Member) -> Text? {
+  if member.progress.state() is :succeeded { return "{member.name} has already succeeded." }
+  if member.has_pending { already_pending(member.name) } else { none }
+}
+
+pub fn already_pending(machine: Str) -> Text { "{machine} already has an override pending." }

@@ -4,13 +4,14 @@ import server/http { Response }
 import server/verbs { Verbs }
 import ./access { Technician }
 import ./fleet
-import ./round { Refusal, RoundName, StartForm }
+import ./round { Refusal, RetryForm, RoundName, StartForm }
 import ./round_pages
 
 pub fn add_routes(edit router: http.Router<Text>) {
   router.query("POST /round-preview", preview)
   router.write("POST /rounds", start)
   router.write("POST /rounds/:name/cancel", cancel)
+  router.write("POST /rounds/:name/retry", retry)
 }
 
 fn preview(technician: Technician, edit tx: Tx, form: StartForm) -> Response {
@@ -35,6 +36,16 @@ fn start(technician: Technician, form: StartForm) -> Response {
 
 fn cancel(technician: Technician, name: RoundName) -> Response {
   db.read_committed(tx => fleet.cancel_round(edit tx, technician, name))
+  back_to(name)
+}
+
+fn retry(technician: Technician, name: RoundName, form: RetryForm) -> Response {
+  db.read_committed(
+    tx => fleet.retry_round(edit tx, technician, name, form)
+  ) catch Refusal(refusal) {
+    return round_pages.show_refused_retry(refusal, name)
+  }
+
   back_to(name)
 }
 

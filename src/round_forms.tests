@@ -130,3 +130,63 @@ test "canceling a round cancels its pending overrides, and no others" {
     expect submit(admin, "/rounds/third/cancel").status() == 404
   })
 }
+
+test "a retry sets the round's device again, as whoever sent it" {
+  with_server(() => {
+    admin = signed_in("admin")
+    machine = enroll(admin, "a-1", "disk")
+    start_round(admin, "week-2", "a-1")
+    _ = boot(machine, "disk")
+    expect lab.retry_form(admin, "week-2") == ("a-1", "0")
+
+    expect lab.redirects_to(
+      lab.retry(lab.hire(admin, "ann"), "week-2", "a-1 a-1", 0),
+      "/rounds/week-2",
+    )
+    expect lab.round_rows(admin, "week-2") == ["a-1 Waiting"]
+    expect lab.retry_form(admin, "week-2") == ("", "1")
+    expect order_of(boot(machine, "disk installer")) == "installer disk"
+    expect lab.cells(admin.get("/machines/a-1")).map(row => copy row[3]) == [
+      "installer set by ann in round week-2",
+      "installer was absent, so not applied set by admin in round week-2",
+    ]
+  })
+}
+
+test "a refused retry says all that's in the way, and changes nothing" {
+  with_server(() => {
+    admin = signed_in("admin")
+    machines = ["a-1", "a-2", "a-3", "a-4", "b-1"].map(name => enroll(admin, name, "disk"))
+    start_round(admin, "week-2", "a-*")
+    _ = lab.report(machines[0], boot(machines[0], "installer").int_at("id"), "succeeded")
+    for machine in machines[1..3] { _ = boot(machine, "disk") }
+    _ = set_override(admin, "a-3", "usb")
+    before = admin.get("/rounds/week-2").body
+
+    expect refusal(lab.retry(admin, "week-2", "a-1 a-2 a-* b-1", 1))
+      == (400, ["This round has no machine called a-*", "This round has no machine called b-1"])
+    expect refusal(lab.retry(admin, "week-2", "", 0))
+      == (400, ["A retry needs at least one machine."])
+    for retries in ["", "-1", "+0", "0.0", "none"] {
+      expect refusal(submit(admin, "/rounds/week-2/retry", [
+        ("machines", "a-2"),
+        ("retries", retries),
+      ])) == (400, ["The field “retries” must be a whole number."])
+    }
+
+    expect refusal(lab.retry(admin, "week-2", "a-4 a-3 a-2 a-1", 1))
+      == (
+        409,
+        [
+          "a-1 has already succeeded.",
+          "a-3 already has an override pending.",
+          "a-4 already has an override pending.",
+          "This form is out of date, or was sent already: “retries” is now 0.",
+        ],
+      )
+    expect submit(admin, "/rounds/week-2/retry").status() == 400
+    expect submit(admin, "/rounds/week-3/retry").status() == 404
+    expect admin.get("/rounds/week-2").body == before
+    expect all_pending() == ["a-3 usb", "a-4 installer"]
+  })
+}

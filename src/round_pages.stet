@@ -95,9 +95,10 @@ fn show_round(technician: Technician, edit tx: Tx, name: RoundName) -> Response 
       <p><b>{found.device}</b>, started by {found.started_by}, {layout.time(found.started_at)}</p>
       <p id="counts">{summary}</p>
       <form method="post" action="/rounds/{name}/cancel">
-        <p><button>Cancel pending overrides</button></p>
+        <p><button>Cancel pending overrides</button> <a href="#retry">Retry machines</a></p>
       </form>
       {layout.paged_table(["Machine", "State", "Details"], rows, none, "")}
+      {retry_section(found, members)}
       """,
   )
 }
@@ -120,4 +121,29 @@ fn details(member: Member, has_key: Bool) -> Text {
     (:waiting, _, _) if not has_key => "It has no key"
     else => ""
   }
+}
+
+fn retry_section(found: Round, members: [Member]) -> Html {
+  suggested = members.filter(member => member.progress.state() is :failed | :device_absent)
+  """
+    <h2 id="retry">Retry</h2>
+    <form method="post" action="/rounds/{found.name}/retry">
+      <input type="hidden" name="retries" value="{found.retries}">
+      <label>Machines to set {found.device} on again <small>Separate their names with spaces or lines</small>
+        <textarea name="machines" rows="8" required>{suggested.map(member => copy member.name).join("\n")}</textarea></label>
+      <button>Retry</button>
+    </form>
+    """
+}
+
+// This has no form, so that a resent one isn't sent yet again without a look at the round.
+pub fn show_refused_retry(refusal: Refusal, name: RoundName) -> Response {
+  layout.show(
+    "Retry round {name}",
+    """
+      {problem_list(refusal)}
+      <p><a href="/rounds/{name}">Back to {name}</a></p>
+      """,
+    status: refusal.status,
+  )
 }
