@@ -46,19 +46,26 @@ test "no page or form works for a machine's key, or for someone who isn't signed
     admin = signed_in("admin")
     machine = enroll(admin, "rack-1", "disk")
     cancel = set_override(admin, "rack-1", "installer")
+    lab.add_machine(admin, "spare", "disk")
+    lab.start_round(admin, "week-1", "spare")
     before = admin.get("/").body
-    for path in ["/", "/machines/rack-1", "/account", "/technicians"] {
+    for path in ["/", "/machines/rack-1", "/rounds", "/rounds/week-1", "/account", "/technicians"] {
       expect machine.get(path).status() == 401
       expect lab.redirects_to(anonymous().get(path), "/login")
     }
 
-    form = "name=rack-2&entries=usb&fallback=usb&device=usb&password={password}"
+    form =
+      "name=rack-2&entries=usb&fallback=usb&device=usb&password={password}&machines=spare&retries=0"
     for path in [
       "/machines",
       "/machines/rack-1/policy",
       "/machines/rack-1/override",
       "/machines/rack-1/key",
       cancel,
+      "/rounds",
+      "/round-preview",
+      "/rounds/week-1/cancel",
+      "/rounds/week-1/retry",
       "/technicians",
     ] {
       for stranger in [machine, anonymous()] {
@@ -88,6 +95,10 @@ fn set_up_machine(name: Str) -> Customer {
   _ = lab.save(technician, lab.open_policy(technician, name))
   _ = set_override(technician, name, "usb-{name}")
   _ = lab.report(machine, boot(machine, "disk-{name} usb-{name}").int_at("id"), "failed", name)
+  _ = boot(machine, "disk-{name}")
+  lab.start_round(technician, name, name)
+  _ = submit(technician, "/rounds/{name}/cancel")
+  _ = lab.retry(technician, name, name, 0)
   _ = boot(machine, "disk-{name}")
   _ = set_override(technician, name, "dvd-{name}")
   Customer {

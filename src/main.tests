@@ -13,6 +13,8 @@ fn add_careless_routes(edit router: http.Router<Text>) {
     machine_pages.add_routes(edit group)
     machine_forms.add_routes(edit group)
     machine_keys.add_routes(edit group)
+    round_pages.add_routes(edit group)
+    round_forms.add_routes(edit group)
   })
 }
 
@@ -42,15 +44,21 @@ test "a machine isn't taken for a technician, even if a route's options let it i
     lab.add_machine(admin, "rack-2", "disk")
     cancel = set_override(admin, "rack-2", "usb")
     before = admin.get("/").body
-    for path in ["/", "/machines/rack-2", "/account"] { expect machine.get(path).status() == 401 }
+    for path in ["/", "/machines/rack-2", "/rounds", "/rounds/week-1", "/account"] {
+      expect machine.get(path).status() == 401
+    }
 
-    form = "name=rack-3&entries=usb&fallback=usb&device=usb&password={lab.password}"
+    form = "name=rack-3&entries=usb&fallback=usb&device=usb&password={lab.password}&machines=rack-1"
     for path in [
       "/machines",
       "/machines/rack-2/policy",
       "/machines/rack-1/override",
       "/machines/rack-2/key",
       cancel,
+      "/rounds",
+      "/round-preview",
+      "/rounds/week-1/cancel",
+      "/rounds/week-1/retry",
     ] {
       expect machine.post(path, form, :form).status() == 401
     }
