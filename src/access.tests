@@ -96,11 +96,12 @@ fn set_up_machine(name: Str) -> Customer {
   _ = set_override(technician, name, "usb-{name}")
   _ = lab.report(machine, boot(machine, "disk-{name} usb-{name}").int_at("id"), "failed", name)
   _ = boot(machine, "disk-{name}")
-  lab.start_round(technician, name, name)
-  _ = submit(technician, "/rounds/{name}/cancel")
-  _ = lab.retry(technician, name, name, 0)
-  _ = boot(machine, "disk-{name}")
   _ = set_override(technician, name, "dvd-{name}")
+  lab.add_machine(technician, "spare-{name}", "disk")
+  lab.start_round(technician, "round-{name}", "spare-{name}")
+  _ = submit(technician, "/rounds/round-{name}/cancel")
+  _ = lab.retry(technician, "round-{name}", "spare-{name}", 0)
+  _ = submit(technician, "/rounds/round-{name}/cancel")
   Customer {
     people: [machine],
     staff: [admin, technician],

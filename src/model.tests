@@ -12,6 +12,13 @@ type Device = usb | disk | null
 type Outcome = succeeded | failed
 type Person = admin | ann
 type JobKey = first | second
+type RoundName = monday | friday
+
+table Racks | typed: Str    | racks: [Rack] {
+  left      | "left"        | [:left]
+  right     | "right"       | [:right]
+  both      | "right\nleft" | [:left, :right]
+}
 
 data Entry { device: Device, fallback: Device? }
 type Entries = List<Entry> where it.size <= 4
@@ -37,7 +44,7 @@ fn Name.sent(self) -> Text {
 // A script's request for an override.
 data Job { sender: Person, key: JobKey, rack: Rack, device: Device }
 
-// A `u8` picks one of the jobs, overrides or boots so far, counting back from the latest.
+// A `u8` picks one of the jobs, overrides, boots or rounds so far, counting back from the latest.
 type Step =
   | set_policy(Rack, Entries, Device)
   | set_override(Rack, Device)
@@ -47,12 +54,18 @@ type Step =
   | boot(Rack, Present)
   | report(Rack, u8, Outcome)
   | replace_key(Rack)
+  | start_round(RoundName, Racks, Device)
+  | retry(u8, Racks, is_stale: Bool)
+  | cancel_round(u8)
   | crash
 
 // A machine's page lists 20 boots.
 type Steps = List<Step> where it.size <= 18
 
-data Override { id: Text, device: Device, set_by: Person }
+data Override { id: Text, device: Device, set_by: Person, round: RoundName? }
+
+// `latest` has the id of each machine's latest override in the round.
+data Round { name: RoundName, device: Device, latest: Map<Rack, Text> = Map(), retries: Int = 0 }
 
 data Machine {
   client: TestClient,
@@ -79,6 +92,7 @@ data Model {
   boots: List<Boot> = [],
   jobs_sent: List<Job> = [],
   jobs_done: List<Job> = [],
+  rounds: List<Round> = [],
 }
 
 fn Machine.order(self, present: [Device]) -> List<Text> {
@@ -138,11 +152,17 @@ fn Model.resend(edit self, pick: u8) {
   @set_with_key(@jobs_sent[picked(@jobs_sent.size, pick) else return])
 }
 
-fn Model.note_override(edit self, rack: Rack, device: Device, set_by: Person) {
+fn Model.note_override(
+  edit self,
+  rack: Rack,
+  device: Device,
+  set_by: Person,
+  round: RoundName? = none,
+) {
   id = lab.between(@admin.get("/machines/{rack.name}").body, "/override/", "/cancel")
   expect not @override_ids.has(id)
   @override_ids.push(id)
-  @machines[Int(rack)].pending = Override { id, device, set_by }
+  @machines[Int(rack)].pending = Override { id, device, set_by, round }
 }
 
 fn Model.cancel(edit self, rack: Rack, pick: u8) {
@@ -195,16 +215,99 @@ fn Model.replace_key(edit self, rack: Rack) {
   @machines[Int(rack)].client = with_key(key)
 }
 
+fn Model.is_free(self, rack: Rack) -> Bool { @machines[Int(rack)].pending is none }
+
+fn Model.start_round(edit self, name: RoundName, chosen: Racks, device: Device) {
+  is_allowed = @rounds.all(round => round.name != name) and chosen.racks.all(rack => @is_free(rack))
+  reply = submit(@admin, "/rounds", [
+    ("name", name.name),
+    ("device", device.name),
+    ("machines", chosen.typed),
+  ])
+  expect reply.status() == if is_allowed { 303 } else { 409 }
+  if not is_allowed { return }
+  @rounds.push(Round { name, device })
+  @note_round(@rounds.size - 1, chosen, :admin)
+}
+
+fn Model.retry(edit self, pick: u8, chosen: Racks, is_stale: Bool) {
+  at = picked(@rounds.size, pick) else return
+  round = copy @rounds[at]
+  retries = if not is_stale {
+    round.retries
+  } else if round.retries == 0 {
+    1
+  } else {
+    round.retries - 1
+  }
+
+  status = lab.retry(@ann, round.name.name, chosen.typed, retries).status()
+  if chosen.racks.any(rack => not round.latest.has(rack)) {
+    expect status == 400
+  } else if is_stale
+      or chosen.racks.any(rack => not @is_free(rack) or @state(round, rack) == "Succeeded") {
+    expect status == 409
+  } else {
+    expect status == 303
+    @rounds[at].retries += 1
+    @note_round(at, chosen, :ann)
+  }
+}
+
+fn Model.note_round(edit self, at: Int, chosen: Racks, set_by: Person) {
+  for rack in chosen.racks {
+    @note_override(rack, @rounds[at].device, set_by, @rounds[at].name)
+    @rounds[at].latest[rack] = @override_ids.last() else panic("one was just noted")
+  }
+}
+
+fn Model.cancel_round(edit self, pick: u8) {
+  name = @rounds[picked(@rounds.size, pick) else return].name
+  expect submit(@admin, "/rounds/{name.name}/cancel").status() == 303
+  for edit machine in @machines {
+    if machine.pending is some(pending) and pending.round == some(name) { machine.pending = none }
+  }
+}
+
+// Empty if the machine isn't in the round.
+fn Model.state(self, round: Round, rack: Rack) -> Text {
+  id = round.latest.get(rack) else return ""
+  if @machines[Int(rack)].pending?.id == some(id) { return "Waiting" }
+  taken = @boots.first_where(past => past.override?.id == some(id)) else return "Canceled"
+  if not taken.present.has(round.device) { "Device absent" } else { taken.row()[3] }
+}
+
+fn Model.check_round(self, round: Round) {
+  var rows = List<Text>(), counts = List<Text>(), suggested = List<Text>()
+  for state in ["Failed", "Device absent", "No report", "Waiting", "Canceled", "Succeeded"] {
+    racks = Rack.all.filter(rack => @state(round, rack) == state)
+    counts.push("{racks.size} {state}")
+    for rack in racks {
+      rows.push("{rack.name} {state}")
+      if state is "Failed" | "Device absent" { suggested.push(rack.name) }
+    }
+  }
+
+  name = round.name.name
+  expect cells(@admin.get("/rounds/{name}")).map(row => row[..2].join(" ")) == rows
+  expect lab.retry_form(@admin, name) == (suggested.join("\n"), "{round.retries}")
+  expect cells(@admin.get("/rounds")).any(row => row[0] == name and row[3] == counts.join(", "))
+}
+
 fn picked(count: Int, pick: u8) -> Int? {
   if count == 0 { none } else { count - 1 - pick % count }
 }
 
 // The cells of a boot's row on its machine's page, apart from the time.
 fn Boot.row(self) -> List<Text> {
-  override: Text = match @override {
+  var override: Text = match @override {
     some(taken) if @present.has(taken.device) => "{taken.device.name} set by {taken.set_by.name}"
     some(taken) => "{taken.device.name} was absent, so not applied set by {taken.set_by.name}"
     none => ""
+  }
+
+  if @override is some(taken) and taken.round is some(round) {
+    override.add(" in round {round.name}")
   }
 
   outcome: Text = match @outcome {
@@ -232,8 +335,41 @@ fn Model.check_page(self, rack: Rack) {
   expect shown == @boots.filter(past => past.rack == rack).reversed().map(past => past.row())
 }
 
-test "every reply and both machines' pages agree with the model" (steps: Steps) {
-  set_time_limit(5m)
+test "every reply and every page agrees with the model" (steps: Steps) {
+  set_time_limit(10m)
+  agrees(steps)
+}
+
+// Among all the other steps, one machine's seldom line up.
+type RoundStep =
+  | take_override(Rack, is_present: Bool, Outcome?)
+  | report(Rack, u8, Outcome)
+  | retry(Racks, is_stale: Bool)
+  | cancel
+  | set_by_hand(Rack)
+
+type RoundSteps = List<RoundStep> where it.size <= 8
+
+test "a round that's under way agrees with the model" (steps: RoundSteps) {
+  set_time_limit(10m)
+  var all: List<Step> = [:start_round(:monday, :both, :usb)]
+  for step in steps {
+    match step {
+      :take_override(rack, is_present, outcome) => {
+        all.push(:boot(rack, [:plain(if is_present { :usb } else { :disk })]))
+        if outcome is some(reported) { all.push(:report(rack, 0, reported)) }
+      }
+      :report(rack, pick, outcome) => all.push(:report(rack, pick, outcome))
+      :retry(chosen, is_stale) => all.push(:retry(0, chosen, is_stale))
+      :cancel => all.push(:cancel_round(0))
+      :set_by_hand(rack) => all.push(:set_override(rack, :usb))
+    }
+  }
+
+  agrees(all)
+}
+
+fn agrees(steps: [Step]) {
   with_server(() => {
     admin = signed_in("admin")
     machines = Rack.all.map(rack => Machine { client: enroll(admin, rack.name, "disk") })
@@ -248,6 +384,9 @@ test "every reply and both machines' pages agree with the model" (steps: Steps) 
         :boot(rack, present) => model.boot(rack, present)
         :report(rack, pick, outcome) => model.report(rack, pick, outcome)
         :replace_key(rack) => model.replace_key(rack)
+        :start_round(name, chosen, device) => model.start_round(name, chosen, device)
+        :retry(pick, chosen, is_stale) => model.retry(pick, chosen, is_stale)
+        :cancel_round(pick) => model.cancel_round(pick)
         :crash => {
           kill()
           start([])
@@ -255,6 +394,7 @@ test "every reply and both machines' pages agree with the model" (steps: Steps) 
       }
 
       for rack in Rack.all { model.check_page(rack) }
+      for round in model.rounds { model.check_round(round) }
     }
 
     // Whatever the steps left is handed out, to its own machine.
