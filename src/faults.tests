@@ -2,11 +2,11 @@
 // no clear answer may or may not have been saved, but it's never half done.
 import sim
 import tasks
-import server/scenarios { Reply }
+import server/scenarios { Reply, TestClient }
 import server/test_db
 import ./lab {
-  boot, boots_with_override, enroll, has_pending, order_of, set_override, signed_in, submit,
-  with_key, with_server,
+  all_pending, boot, boots_with_override, enroll, has_pending, order_of, set_override, signed_in,
+  submit, with_key, with_server,
 }
 
 with scenarios
@@ -130,5 +130,54 @@ test "whatever fails during a report, sending it again saves it" {
     }
 
     expect test_db.rows("select outcome, detail from boot") == [["failed", "no kernel"]]
+  })
+}
+
+test "whatever fails while a round is started or retried, it sets all or none, and only once" {
+  set_time_limit(15m)
+  is_retry = each(false, true)
+  with_server(() => {
+    admin = signed_in("admin")
+    machines = ["a-1", "a-2"].map(name => enroll(admin, name, "disk"))
+    if is_retry {
+      lab.start_round(admin, "week-2", "a-*")
+      _ = submit(admin, "/rounds/week-2/cancel")
+    }
+
+    during = simulate(() => start_or_retry(admin, is_retry))
+
+    expect not is_refused(during)
+    is_saved = not all_pending().is_empty()
+    if during.end is :status(303) { expect is_saved }
+    for machine in machines {
+      expect order_of(boot(machine, "disk installer"))
+        == if is_saved { "installer disk" } else { "disk" }
+    }
+
+    expect start_or_retry(admin, is_retry).status() == if is_saved { 409 } else { 303 }
+    expect all_pending().size == if is_saved { 0 } else { 2 }
+    expect lab.round_counts(admin, "week-2")
+      .contains(if is_saved { "2 No report" } else { "2 Waiting" })
+  })
+}
+
+fn start_or_retry(technician: TestClient, is_retry: Bool) -> Reply {
+  if is_retry {
+    lab.retry(technician, "week-2", "a-1 a-2", 0)
+  } else {
+    lab.try_round(technician, "week-2", "a-*")
+  }
+}
+
+test "whatever fails while a round is canceled, it cancels all of its overrides or none" {
+  set_time_limit(10m)
+  with_server(() => {
+    admin = signed_in("admin")
+    for name in ["a-1", "a-2"] { lab.add_machine(admin, name, "disk") }
+    lab.start_round(admin, "week-2", "a-*")
+    during = simulate(() => submit(admin, "/rounds/week-2/cancel"))
+
+    expect not is_refused(during) and all_pending().size != 1
+    if during.end is :status(303) { expect all_pending() == [] }
   })
 }

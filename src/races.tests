@@ -1,10 +1,10 @@
-// Simultaneous requests about one machine.
+// Simultaneous requests about one machine or one round.
 import tasks
 import server/scenarios { Reply }
 import server/test_db
 import ./lab {
-  boot, boots_with_override, enroll, has_pending, order_of, set_override, signed_in, submit,
-  with_server,
+  all_pending, boot, boots_with_override, enroll, has_pending, order_of, set_override, signed_in,
+  submit, with_server,
 }
 
 with scenarios
@@ -201,5 +201,114 @@ test "of two different reports of one boot at once, one is saved whole and the o
       expect good.text_at("error") == "already_reported" and bad.status() == 204
       expect saved == [["failed", "no kernel"]]
     }
+  })
+}
+
+test "of two rounds that start at once and share a machine, one gets all and the other none" {
+  set_time_limit(5m)
+  with_server(() => {
+    admin = signed_in("admin")
+    for name in ["a-1", "a-2", "a-3"] { lab.add_machine(admin, name, "disk") }
+    (left, right) = race(
+      () => lab.try_round(admin, "left", "a-1 a-2"),
+      () => lab.try_round(admin, "right", "a-2 a-3"),
+    )
+    (winner, loser, refused, machines): (Str, Str, Reply, [Str]) = if left.status() == 303 {
+      ("left", "right", right, ["a-1", "a-2"])
+    } else {
+      ("right", "left", left, ["a-2", "a-3"])
+    }
+
+    expect (left.status(), right.status()) is (303, 409) | (409, 303)
+    expect lab.refusal(refused).1 == ["a-2 already has an override pending."]
+    expect all_pending() == machines.map(name => "{name} installer")
+    expect lab.linked_rounds(admin.get("/")) == [winner, winner]
+    expect admin.get("/rounds/{loser}").status() == 404
+  })
+}
+
+test "of two rounds that start at once with one name, one sets nothing" {
+  set_time_limit(5m)
+  with_server(() => {
+    admin = signed_in("admin")
+    for name in ["a-1", "a-2"] { lab.add_machine(admin, name, "disk") }
+    statuses = race(
+      () => lab.try_round(admin, "week-2", "a-1").status(),
+      () => lab.try_round(admin, "week-2", "a-2").status(),
+    )
+    expect statuses is (303, 409) | (409, 303)
+    expect all_pending() == [if statuses.0 == 303 { "a-1 installer" } else { "a-2 installer" }]
+  })
+}
+
+test "a round that races an override never replaces it, or is replaced" {
+  set_time_limit(5m)
+  with_server(() => {
+    admin = signed_in("admin")
+    for name in ["a-1", "a-2"] { lab.add_machine(admin, name, "disk") }
+    statuses = race(
+      () => lab.try_round(admin, "week-2", "a-*").status(),
+      () => lab.try_override(admin, "a-2", "usb").status(),
+    )
+    if statuses.0 == 303 {
+      expect statuses.1 == 409 and all_pending() == ["a-1 installer", "a-2 installer"]
+    } else {
+      expect statuses == (409, 303) and all_pending() == ["a-2 usb"]
+    }
+  })
+}
+
+test "a round's cancel that races a boot and a new override only cancels what the boot didn't take" {
+  set_time_limit(5m)
+  with_server(() => {
+    admin = signed_in("admin")
+    machine = enroll(admin, "a-1", "disk")
+    lab.start_round(admin, "week-2", "a-1")
+    (canceled, (order, set)) = race(
+      () => submit(admin, "/rounds/week-2/cancel").status(),
+      () => (
+        order_of(boot(machine, "disk installer")),
+        lab.try_override(admin, "a-1", "usb").status(),
+      ),
+    )
+    expect canceled == 303 and set == 303 and all_pending() == ["a-1 usb"]
+    state = lab.cells(admin.get("/rounds/week-2"))[0][1]
+    expect (order, state) is ("installer disk", "No report") | ("disk", "Canceled")
+  })
+}
+
+test "of two retries with one number at once, one sets nothing" {
+  set_time_limit(5m)
+  with_server(() => {
+    admin = signed_in("admin")
+    for name in ["a-1", "a-2"] { lab.add_machine(admin, name, "disk") }
+    lab.start_round(admin, "week-2", "a-*")
+    _ = submit(admin, "/rounds/week-2/cancel")
+    statuses = race(
+      () => lab.retry(admin, "week-2", "a-1", 0).status(),
+      () => lab.retry(admin, "week-2", "a-2", 0).status(),
+    )
+    expect statuses is (303, 409) | (409, 303)
+    expect all_pending() == [if statuses.0 == 303 { "a-1 installer" } else { "a-2 installer" }]
+    expect lab.retry_form(admin, "week-2").1 == "1"
+  })
+}
+
+test "a retry that races a report never reimages a machine that was shown as Succeeded" {
+  set_time_limit(5m)
+  with_server(() => {
+    admin = signed_in("admin")
+    machine = enroll(admin, "a-1", "disk")
+    lab.start_round(admin, "week-2", "a-1")
+    id = boot(machine, "disk installer").int_at("id")
+    (retried, shown) = race(
+      () => lab.retry(admin, "week-2", "a-1", 0).status(),
+      () => {
+        expect lab.report(machine, id, "succeeded").status() == 204
+        lab.round_rows(admin, "week-2").join(", ")
+      },
+    )
+    expect (retried, shown) is (303, "a-1 Waiting") | (409, "a-1 Succeeded")
+    expect has_pending(admin, "a-1") == (retried == 303)
   })
 }
