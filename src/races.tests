@@ -1,5 +1,7 @@
 // Simultaneous requests about one machine or one round.
+import sql
 import tasks
+import server/db { Db }
 import server/scenarios { Reply }
 import server/test_db
 import ./lab {
@@ -310,5 +312,58 @@ test "a retry that races a report never reimages a machine that was shown as Suc
     )
     expect (retried, shown) is (303, "a-1 Waiting") | (409, "a-1 Succeeded")
     expect has_pending(admin, "a-1") == (retried == 303)
+  })
+}
+
+// Holds a lock for a second, to keep a gap open that's too short for a head start to find.
+fn hold(lock: sql.Statement) {
+  with db.Pool = db.new_pool(), Db = test_db.of_scene() {
+    db.transaction_no_retry(tx => {
+      _ = tx.execute_and_count(lock)
+      _ = tasks.sleep(1s)
+    })
+  }
+}
+
+test "a report that comes while a retry is held up waits for it" {
+  with_server(() => {
+    admin = signed_in("admin")
+    machine = enroll(admin, "a-1", "disk")
+    lab.start_round(admin, "week-2", "a-1")
+    id = boot(machine, "disk installer").int_at("id")
+    (_, retried, shown) = tasks.all(
+      () => hold("select 1 from round_override for update"),
+      () => after(200ms, () => lab.retry(admin, "week-2", "a-1", 0).status()),
+      () => after(400ms, () => {
+        expect lab.report(machine, id, "succeeded").status() == 204
+        lab.round_rows(admin, "week-2")
+      }),
+    )
+    expect retried == 303 and shown == ["a-1 Waiting"]
+  })
+}
+
+test "a round's cancel that's held up spares an override that was set meanwhile" {
+  // The cancel waits for the slow machine's boot, and may have locked the other's plan by then.
+  (slow, quick) = each((0, 1), (1, 0))
+  with_server(() => {
+    admin = signed_in("admin")
+    machines = ["a-0", "a-1"].map(name => enroll(admin, name, "disk"))
+    lab.start_round(admin, "week-2", "a-*")
+    (_, statuses) = tasks.all(
+      () => hold("select 1 from machine where id = {slow + 1} for update"),
+      () => tasks.all(
+        () => after(200ms, () => boot(machines[slow], "disk").status()),
+        () => after(400ms, () => submit(admin, "/rounds/week-2/cancel").status()),
+        () => after(
+          600ms,
+          () => (
+            boot(machines[quick], "disk").status(),
+            lab.try_override(admin, "a-{quick}", "usb").status(),
+          ),
+        ),
+      ),
+    )
+    expect statuses == (201, 303, (201, 303)) and all_pending() == ["a-{quick} usb"]
   })
 }
