@@ -1,5 +1,5 @@
 #!/usr/bin/env python3
-"""Boots are never deleted, so a request mustn't read more of them as the history grows.
+"""Boots and rounds are never deleted, so a request mustn't read more of them as the history grows.
 
 This counts the rows that Postgres read, which unlike a time doesn't depend on the machine.
 """
@@ -13,6 +13,7 @@ from lab import boot, call, enroll, report, serving, sign_in, submit
 
 MACHINES = 100
 BOOTS = 20_000
+ROUNDS = 1_000
 MOST_READ = 2 * MACHINES  # The first page shows a boot for each machine, and no page shows more.
 
 
@@ -21,14 +22,14 @@ def sql(statement):
     return subprocess.run(command, check=True, stdout=subprocess.PIPE, text=True).stdout.strip()
 
 
-def boots_read():
+def rows_read(table):
     """Counts since the database was made. A connection may only add its share as it ends."""
     others = "datname = current_database() and backend_type = 'client backend' and pid <> pg_backend_pid()"
     while sql(f"select count(*) from pg_stat_activity where {others}") != "0":
         time.sleep(0.05)
-    return int(sql("""
-        select seq_tup_read + (select sum(idx_tup_read) from pg_stat_user_indexes where relname = 'boot')
-        from pg_stat_user_tables where relname = 'boot'
+    return int(sql(f"""
+        select seq_tup_read + (select sum(idx_tup_read) from pg_stat_user_indexes where relname = '{table}')
+        from pg_stat_user_tables where relname = '{table}'
         """))
 
 
@@ -62,6 +63,44 @@ def requests(session, machine):
     }
 
 
+def add_rounds():
+    """Each has all the machines, and a boot for each override. The newest has had many retries."""
+    sql(f"""
+        insert into round (name, device, started_by)
+        select 'week-' || n, 'installer', st_member.id from st_member, generate_series(1, {ROUNDS}) n order by n;
+        insert into round_override (round_id, machine_id, is_latest)
+        select {ROUNDS}, id, false from machine, generate_series(1, 200);
+        insert into round_override (round_id, machine_id) select round.id, machine.id from round, machine order by 1;
+        insert into boot (machine_id, present, boot_order, override_id, override_device, override_set_by)
+        select machine_id, '{{disk}}', '{{disk}}', override_id, device, started_by
+        from round_override join round on round.id = round_id order by override_id;
+        analyze boot, round, round_override
+        """)
+
+
+def check_rounds(session):
+    """Returns a line for each request that read too much. Each may read a few rows for each machine that it shows."""
+    add_rounds()
+    newest, too_many = f"/rounds/week-{ROUNDS}", []
+    for what, shown, send in [
+        ("the first page", MACHINES, lambda: call("GET", "/", headers=session)),
+        ("a machine's page", 20, lambda: call("GET", "/machines/rack-1", headers=session)),
+        ("the list of rounds", 20 * MACHINES, lambda: call("GET", "/rounds", headers=session)),
+        ("a round's page", MACHINES, lambda: call("GET", newest, headers=session)),
+        ("a retry", MACHINES, lambda: submit(session, f"{newest}/retry", machines="rack-1", retries=0)),
+        ("a cancel", MACHINES, lambda: submit(session, f"{newest}/cancel")),
+        ("a start", MACHINES, lambda: submit(session, "/rounds", name="new", device="usb", machines="rack-*")),
+    ]:
+        before = {table: rows_read(table) for table in ["boot", "round", "round_override"]}
+        with serving():
+            send()
+        for table, count in before.items():
+            read = rows_read(table) - count
+            if read > 3 * shown:
+                too_many.append(f"{what} read {read} rows of {table}, with {ROUNDS} rounds")
+    return too_many
+
+
 def main():
     with serving():
         session = sign_in()
@@ -75,13 +114,14 @@ def main():
     for busy in [1, 2, 3, 10, MACHINES]:
         replace_history(draw_history(rng, busy))
         for what, send in requests(session, machine).items():
-            before = boots_read()
+            before = rows_read("boot")
             with serving():
                 send()
-            read = boots_read() - before
+            read = rows_read("boot") - before
             assert read > 0, f"nothing was counted for {what}"
             if read > MOST_READ:
                 too_many.append(f"{what} read {read} rows, with {BOOTS} boots by {busy} machines")
+    too_many += check_rounds(session)
     assert not too_many, "\n".join(too_many)
 
 
