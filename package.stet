@@ -10,6 +10,9 @@ limits src/main.stet
   only src/machine_keys may use api_keys_sql.device_key_rights, api_keys_sql.revoke_device_keys
   nobody may use other opt-outs
 
+  // Every other change relies on being serializable.
+  only src/round_forms may use db.read_committed
+
   // Someone who's merely signed in could be a technician or a machine, so a route takes one of
   // src/access's callers instead.
   nobody may use http.SignedIn.admit, http.IfSignedIn.admit, http.MaybeStaff.admit

@@ -138,6 +138,12 @@ fn refuse_conflicts(edit tx: Tx, draft: Draft, is_name_used: Bool) {
 }
 
 pub fn retry_round(edit tx: Tx, technician: Technician, name: RoundName, form: RetryForm) {
+  claim before set_round_overrides(_, _, _, _, names) {
+    any RetryForm.chosen(sent, _, _) returned chosen {
+      sent == form and names == chosen.map(member => copy member.name)
+    }
+  }
+
   locked = lock_round(edit tx, technician, name)
 
   // A report waits for this lock, so no machine succeeds between the check and the commit.
@@ -160,6 +166,8 @@ fn record_retry(edit tx: Tx, round_id: Int, machines: [Text]) {
 }
 
 pub fn cancel_round(edit tx: Tx, technician: Technician, name: RoundName) {
+  claim change_plans.calls.size <= 1
+
   locked = lock_round(edit tx, technician, name)
   waiting = tx.all<RoundOverride>("""
     select * from {all_members()} one where round_id = {locked.id} and is_pending
@@ -188,6 +196,13 @@ fn set_round_overrides(
   device: Device,
   machines: [Text],
 ) {
+  claim change_plans.calls.size <= 1
+  claim if succeeds {
+    any change_plans<Text?>(_, _, _) returned refused {
+      every name in refused { name is none }
+    }
+  }
+
   busy = change_plans(edit tx, add_round_overrides(edit tx, round_id, machines), (plan, own) => {
     claim succeeds
       and if (old plan).pending is none {

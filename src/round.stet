@@ -59,6 +59,10 @@ pub fn StartForm.draft(self, known: [Text]) -> Draft {
     result.name == @name and result.device == @device and 1 <= result.machines.size <= 1_000
   }
 
+  claim if succeeds {
+    result.machines == Selection.of(selection.items(@machines), known).machines
+  }
+
   items = selection.items(@machines)
   chosen = Selection.of(items, known)
   (name, device) = (RoundName.of(@name), Device.of(@device))
