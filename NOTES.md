@@ -46,6 +46,7 @@ None.
 - Rounds are kept for ever, and their names are never used again. A name is formed like a machine's, and may be the same as one.
 - A `*` only stands for the end of a name, and `rack4*` includes a machine that's called just `rack4`. A machine that's listed twice in a retry counts once.
 - Canceling doesn't close a round, and doesn't count as a retry. A machine that's Canceled or has No report can be retried too.
-- A retry's `retries` has to be digits, or it gets 400. An unknown round gets 404 before that.
+- A retry's `retries` has to be a whole number with no sign, or it gets 400. An unknown round gets 404 before that.
+- A round's form can have 128 KiB, as other forms can, which fits 1,000 of the longest names. A longer one gets 413.
 - A page lists 100 machines, 20 boots or 20 rounds, and links to the rest. A round's page has all of its machines, and compares their names byte by byte, so `a-10` comes before `a-2`. Times are in UTC.
 - `/healthz` says that the server is running, even while its database is down.

@@ -1,6 +1,6 @@
 # Fleet Boot Order Manager
 
-Tells a lab's machines what to boot. Technicians keep each machine's policy on web pages, and can set a one-shot override there, such as "boot the installer next time". At power-on a machine sends its key and the devices that it sees, gets its boot order, and later reports how the boot went. The data is in Postgres 14 or later, and several copies of the server can share it.
+Tells a lab's machines what to boot. Technicians keep each machine's policy on web pages, and can set a one-shot override there, such as "boot the installer next time", on one machine or on a round of up to 1,000. At power-on a machine sends its key and the devices that it sees, gets its boot order, and later reports how the boot went. The data is in Postgres 14 or later, and several copies of the server can share it.
 
 ## Running it
 
@@ -56,6 +56,34 @@ The machine asks for its order, and reports on that boot by its id:
 
 `outcome` is `succeeded` or `failed`, and `detail` is optional. `applied` is false if the override's device wasn't present. A machine's errors are JSON, with an `error` code and a `message`.
 
+### Rounds
+
+A round sets one override on up to 1,000 machines, and follows each to its outcome. Start one under Rounds, with a name that no round has had, a device and a list of machines. In that list, `rack-*` means every machine whose name begins with `rack-`. Preview spells those out, and changes nothing.
+
+    curl -b cookies $URL/round-preview -d name=week-2 -d device=installer -d 'machines=rack-*'
+    curl -b cookies $URL/rounds -d name=week-2 -d device=installer -d 'machines=rack-*'
+    curl -b cookies $URL/rounds/week-2
+
+It sets all of its overrides or none. A mistake gets 400, and a used name or a machine with an override pending gets 409, with a page that names them all. So it's safe to resend, and needs no `Idempotency-Key`. The round's page lists its machines in this order:
+
+| State | The machine's latest override in this round |
+|-|-|
+| Failed | was applied, and that boot reported a failure, whose detail is shown |
+| Device absent | was handed out but not applied, whatever was reported |
+| No report | was applied, and that boot hasn't reported |
+| Waiting | is still pending. A machine that has no key is marked |
+| Canceled | was canceled, here or on the machine's page |
+| Succeeded | was applied, and that boot reported success |
+
+From there you can cancel the round's pending overrides, or retry some of its machines by name. The form begins with those that are Failed or Device absent.
+
+    curl -b cookies -X POST $URL/rounds/week-2/cancel
+    curl -b cookies $URL/rounds/week-2/retry -d machines=rack-1 -d retries=0
+
+`retries` is how many retries the round has had, so a resent one gets 409. So does one with a machine that has Succeeded, or has any override pending.
+
+A machine that boots while its round is being started, retried or canceled waits for that. With 1,000 machines it took about half a second, or two seconds if they all had the largest policy.
+
 ## What's proved, and what's tested
 
 **Proved,** for every policy, override and list of present devices (src/policy.stet, src/plan.stet and src/presence.stet):
@@ -66,18 +94,25 @@ The machine asks for its order, and reports on that boot by its id:
 - Editing the policy or setting another override can't drop or replace a pending one. Canceling removes only the one that it names.
 - An edit that says which policy it was shown replaces no other. It's refused only if the saved policy is neither that one nor the new one. Boots and overrides leave the policy alone.
 
-**Proved for every route,** including any that's added later (src/main.stet lists the functions that may write, and their claims are in src/fleet.stet, src/boot_api.stet, src/machine_forms.stet and src/machine_keys.stet):
+**Proved,** for every form and every list of machines (src/selection.stet and src/round.stet):
+- A round's form only selects machines that it names, or whose names begin as one of its items says, and never more than 1,000. That it misses none is only tested.
+- A machine counts as Succeeded exactly when the boot that was found for it applied the override and reported success. Finding that boot is only tested.
+- A retry's form is only accepted if `retries` is the round's number. It only chooses listed machines of the round that haven't succeeded and have nothing pending. Reading those facts, and locking them until the commit, is only tested.
+
+**Proved for every route,** including any that's added later (src/main.stet lists the functions that may write, and their claims are in src/fleet.stet, src/fleet_rounds.stet, src/boot_api.stet, src/machine_forms.stet and src/machine_keys.stet):
 - A change to a machine's plan only ends its override in two ways. A technician cancels that override, or that machine boots and the boot is recorded with it.
-- Setting or canceling an override only succeeds if a plan took that device, or gave up that override.
+- Setting or canceling one machine's override only succeeds if a plan took that device, or gave up that override.
+- A round never replaces a pending override, and setting its overrides fails if a plan that it loaded had one. Canceling it only removes an override whose id was found among the round's.
 - A boot's reply and its row in the history both have the order and the override from that machine's own plan, for the devices that it sent.
 - A policy is only edited with the policy that its form says was shown, if the form names one.
 - A key is only made or replaced after a technician's password has been checked.
 
 **Where those proofs stop.** These are only tested:
 - Locking and loading a plan, saving it just as the change left it, and committing it together with the boot's row.
-- That only the cancel form asks for a cancel, and only `POST /boots` for a boot. The same goes for the forms that set an override or a policy.
+- That only the cancel form asks for a cancel, and only `POST /boots` for a boot. The same goes for the forms that set an override or a policy, and for a round's.
+- Finding a round's own overrides, loading the plan of each of its machines, and committing all of a start, a retry or a cancel together.
 - That a page's form names the policy that the page showed. A page that was opened before forms did that saves as a script does.
-- That the statements which add a machine, save a report and rank an admin leave overrides alone.
+- That the statements which add a machine, save a report, record a round and rank an admin leave overrides alone.
 - Finding which machine a key or a name belongs to, and saving what a technician typed in a form.
 - Reading a boot request's names from JSON, writing the reply, and reading the history back for the pages.
 
@@ -87,10 +122,10 @@ They don't cover migrations or other programs, so someone with psql can still de
 
 **Checked at run time:**
 - A key is never admitted as a technician, whatever a route's options say.
-- The database refuses to record one override at two boots, or a new boot with another's id. It also refuses to edit a pending override, a boot's answer, its ignored names or its first report.
+- The database refuses to record one override at two boots, a new boot with another's id, or a round with another's name. It also refuses to edit a pending override, a boot's answer, its ignored names or its first report.
 
 **Only tested,** against Postgres:
-- For generated runs of edits, overrides, resent idempotency keys, cancels, boots, reports, new keys and crashes, the replies and the machines' histories agree with a plain model.
+- For generated runs of edits, overrides, resent idempotency keys, cancels, rounds, retries, boots, reports, new keys and crashes, the replies, the machines' histories and the rounds' pages agree with a plain model.
 - Whatever strings a machine adds to its list, it gets the same answer. Its page shows them cut short and made safe.
 - An idempotency key sets one override, even if its repeats race each other, reach two servers, or follow any single fault.
 - For generated edits from two open pages and a script, a page only replaces the policy that it showed. Of two that save at once, one is refused.
@@ -99,6 +134,9 @@ They don't cover migrations or other programs, so someone with psql can still de
 - A boot that races a cancel, a new override, a policy edit or a new key ends as if one came first. So do two different reports of one boot. The tests try some of the possible orders, and not all.
 - An override stays gone after a failed or unreported boot.
 - No single simulated fault, such as a crash, an outage or a lost message, loses or repeats an override. Each is tried during a boot, and while an override is set or canceled or a key is replaced. A report can be sent again after any of them.
+- A start or a retry sets all of its overrides or none after any single fault, and resending it sets no more. Two rounds that share a machine or a name, two retries, or a round and a boot, a report or an override end as if one came first.
+- Starting, retrying and canceling 1,000 machines while they boot at two servers fails none of their requests.
 - Only a machine's own key reaches its override and its boots, and only technicians reach the pages and forms. No reply tells another machine or a stranger that an override is pending.
 - A page, a boot or a report reads at most 200 rows of a history of 20,000 boots, whether one machine has them all or many share them.
+- With 1,000 rounds in the history, a page or a round's form reads at most three rows of the boots, the rounds or their overrides for each machine or boot that it covers.
 - Reading a typed policy, the reports, the accounts, and what the pages show.

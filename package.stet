@@ -5,7 +5,7 @@ limits src/main.stet
   may listen on ($HOST or 127.0.0.1):($PORT or 8080)
   may connect to $DATABASE_URL
 
-  // One file has every statement about machines.
+  // One module has every statement about machines.
   only src/fleet may use server/tables, db.unchecked, members_sql.member_names
   only src/machine_keys may use api_keys_sql.device_key_rights, api_keys_sql.revoke_device_keys
   nobody may use other opt-outs
