@@ -1,7 +1,8 @@
 # Notes
 
 ## Open questions about the spec
-None.
+1. Should a boot that applied an override be resumable? The ticket on resuming makes no exception for one, but sending its order again would hand the override out twice, against rule 1. So it gets 409, even if the policy would give the same order. A loader that restarts during a reimage then gets its ordinary order from `POST /boots`, and a round shows No report for it.
+2. Should a pending override stop a resume? The ticket doesn't list that, so it doesn't. But a machine whose loader keeps resuming won't get the override until it sends `POST /boots`, as at its next power-on.
 
 ## Rules that must always hold
 1. An override is handed out at exactly one boot request, even if several arrive at once. It's gone afterward, whether that boot succeeds, fails or never reports back.
@@ -18,11 +19,14 @@ None.
 12. A round never replaces or cancels an override that isn't its own.
 13. A round shows Succeeded only if the boot that took that machine's latest override in it applied it and reported success.
 14. Starting, retrying or canceling a round fails no request of a machine that's booting.
+15. Resuming never adds to the history or changes it, whether it's answered or refused.
+16. A machine can only resume its own latest boot.
 
 ## Other rules
-- Every boot request is a new boot, even a retry with the same idempotency key. So if the reply that had the override is lost, the machine doesn't get it again. Its page shows the boot that took it, with no report.
+- Every `POST /boots` is a new boot, even a retry with the same idempotency key. So if the reply that had the override is lost, the machine doesn't get it again. Its page shows the boot that took it, with no report.
 - A request uses up the override even if its machine has hung up. So if the database stalls, a machine that times out and asks again gets its ordinary order.
 - An override whose device is absent is used up too. The reply names it as not applied, the order leaves it out, and the machine's page says so.
+- A resume never hands out an override or uses one up, so its reply's `override` is always null. A boot whose override's device was absent can be resumed, since its order came from the policy alone.
 - A machine has at most one pending override. Setting a second gets 409, and so does canceling one that's no longer pending.
 - An idempotency key is remembered for as long as the server library allows, about 30 years, and only by the form that sets an override. An empty one counts as none. A repeat gets 503 if the first request is still running after ten seconds.
 - If an override's device is present and none of the policy's is, the order is that device alone.
@@ -40,7 +44,7 @@ None.
 - Disabling a technician or an admin ends their sessions. It doesn't end the keys that they made, or cancel their overrides.
 - Machines and accounts are never deleted, and a machine can't be renamed. Its name has up to 64 lower-case letters, digits and `._-`, and begins with a letter or a digit.
 - A policy has at most 100 entries, a boot request 1,000 names, and a report's detail 2,000 characters, none of them NUL. A boot request that's refused, as for anything but a list of strings, leaves the override pending.
-- A boot request over 4 MiB gets 413. One that isn't JSON gets 400, as when a name has bytes that aren't UTF-8.
+- A boot request or a resume over 4 MiB gets 413. One that isn't JSON gets 400, as when a name has bytes that aren't UTF-8.
 - A round's overrides are ordinary ones, and each links to its round wherever it's shown, even after a retry has followed it.
 - A round's machines are fixed when it starts. A machine's state there comes only from its latest override in that round, and the boot that took it.
 - Rounds are kept for ever, and their names are never used again. A name is formed like a machine's, and may be the same as one.
