@@ -19,5 +19,5 @@ limits src/main.stet
   only src/sessions may use http.Anyone.admit
 
   // The machines' routes and the technicians' each keep to their own statements.
-  only src/boot_api may use src/fleet.start_boot, src/fleet.report
-  only src/machine_pages, src/machine_forms, src/machine_keys, src/round_pages, src/round_forms may use src/fleet.stet except src/fleet.start_boot, src/fleet.report
+  only src/boot_api may use src/fleet.start_boot, src/fleet.resume_boot, src/fleet.report
+  only src/machine_pages, src/machine_forms, src/machine_keys, src/round_pages, src/round_forms may use src/fleet.stet except src/fleet.start_boot, src/fleet.resume_boot, src/fleet.report

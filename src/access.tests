@@ -37,6 +37,7 @@ test "no reply tells another machine or a stranger that an override is pending" 
       () => lab.try_override(admin, "rack-1", "installer"),
     )
     own_boot = boot(other, "disk installer").int_at("id")
+    _ = (lab.resume(other, "disk installer"), lab.resume(other, "disk"))
     for id in [machines_boot, own_boot] { _ = lab.report(other, id, "failed") }
   })
 }
@@ -93,6 +94,8 @@ fn set_up_machine(name: Str) -> Customer {
   technician = hire(admin, name)
   machine = enroll(technician, name, "disk-{name}")
   _ = lab.save(technician, lab.open_policy(technician, name))
+  _ = boot(machine, "disk-{name}")
+  _ = lab.report(machine, lab.resume(machine, "disk-{name}").int_at("id"), "failed", name)
   _ = set_override(technician, name, "usb-{name}")
   _ = lab.report(machine, boot(machine, "disk-{name} usb-{name}").int_at("id"), "failed", name)
   _ = boot(machine, "disk-{name}")

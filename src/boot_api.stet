@@ -14,7 +14,11 @@ const long_names = http.Options { max_body: 4 << 20, cpu: 1s }
 
 pub fn add_routes(edit router: http.Router<Text>) {
   router.with(http.Options { caller_kinds: ["device"] }, group => {
-    group.with(long_names, boots => boots.change("POST /boots", start_boot))
+    group.with(long_names, boots => {
+      boots.change("POST /boots", start_boot)
+      boots.change("POST /boots/resume", resume_boot)
+    })
+
     group.change("PUT /boots/:id/report", report)
   })
 }
@@ -59,6 +63,12 @@ spec fn tells(reply: BootReply, id: Int, answer: Answer) -> Bool {
     (none, none) => true
     else => false
   }
+}
+
+fn resume_boot(caller: KeyHolder, edit tx: Tx, request: BootRequest) -> BootReply {
+  machine = access.own_machine(edit tx, caller)
+  boot = fleet.resume_boot(edit tx, machine, Presence.of(request.names()).devices)
+  BootReply { id: boot.id, order: boot.boot_order, override: none }
 }
 
 type Detail = Text where it.char_count() <= 2_000, "can have at most 2,000 characters"

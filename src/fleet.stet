@@ -8,11 +8,13 @@ import sql { Row }
 import server/db { Db, Page, PageRequest, Tx }
 import server/db_group
 import server/members_sql
+import server/row
 import server/tables
 import ./access { OwnMachine, Technician }
 import ./plan { Answer, Override, Plan }
 import ./policy { Device, Policy }
 import ./presence { Presence }
+import ./resume { PastBoot }
 import ./round { Draft, Progress, RetryForm, RoundName }
 
 type Machines {}
@@ -192,6 +194,27 @@ fn save_boot(edit tx: Tx, boot: NewBoot) {
   claim never uses Db.write except [Tx.insert]
 
   tx.insert(Boots.rows(), boot)
+}
+
+// Returns the machine's latest boot, or fails with 409 if it can't go on with that. This only
+// reads, so it needs no lock on the plan: the transaction sees the boots and the policy at one
+// moment.
+pub fn resume_boot(edit tx: Tx, machine: OwnMachine, present: [Device]) -> PastBoot {
+  boot = latest_boot(edit tx, machine) else fail resume.refusal("This machine has never booted.")
+  boot.check_resumable(saved_policy(edit tx, machine), present)
+  boot
+}
+
+fn latest_boot(edit tx: Tx, machine: OwnMachine) -> PastBoot? {
+  tx.one<PastBoot>("""
+    select id, present, boot_order, is_override_applied, outcome is not null as has_report
+    from {Boots.rows()} where machine_id = {machine.id} order by id desc limit 1
+    """)
+}
+
+fn saved_policy(edit tx: Tx, machine: OwnMachine) -> Policy {
+  saved = row.required(tx.one<Machine>("select * from {Machines.rows()} where id = {machine.id}"))
+  saved.policy.value
 }
 
 pub type Outcome = succeeded | failed

@@ -119,6 +119,27 @@ pub fn boot_with(machine: TestClient, names: List<Text>) -> Reply {
   machine.post("/boots", json.object().put("present", names).finish())
 }
 
+pub fn resume(machine: TestClient, present: Str) -> Reply {
+  resume_with(machine, present.words().map(word => "{word}"))
+}
+
+pub fn resume_with(machine: TestClient, names: List<Text>) -> Reply {
+  machine.post("/boots/resume", json.object().put("present", names).finish())
+}
+
+// `order` has spaces between the devices.
+pub fn resumes(reply: Reply, id: Int, order: Str) -> Bool {
+  devices = json.encode(order.words().map(word => "{word}"))
+  reply.status() == 200 and reply.body == "\{\"id\":{id},\"order\":{devices},\"override\":null}"
+}
+
+// `why` is part of the message.
+pub fn cannot_resume(reply: Reply, why: Str) -> Bool {
+  reply.status() == 409
+    and reply.text_at("error") == "cannot_resume"
+    and reply.text_at("message").contains(why)
+}
+
 pub fn order_of(reply: Reply) -> Text {
   expect reply.status() == 201
   List.filled_by(reply.int_at("order.size"), at => reply.text_at("order.{at}")).join(" ")

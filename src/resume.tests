@@ -1,0 +1,181 @@
+import server/scenarios { TestClient, anonymous, kill, start, wait }
+import server/test_db
+import ./lab {
+  boot, cannot_resume, cells, enroll, has_pending, order_of, report, resume_with, resumes,
+  set_override, signed_in, with_server,
+}
+
+with scenarios
+
+const first_policy: Str = "usb else disk\nnetwork"
+
+// `machine` is c-1, and `other` is c-2.
+data Story { admin: TestClient, machine: TestClient, other: TestClient }
+
+fn Story.resume(self, present: Str) -> scenarios.Reply { lab.resume(@machine, present) }
+
+// Returns the boot's id.
+fn Story.boot(self, present: Str, order: Str) -> Int {
+  reply = boot(@machine, present)
+  expect order_of(reply) == order
+  reply.int_at("id")
+}
+
+fn Story.set_policy(self, entries: Str, fallback: Str = "shell") {
+  expect lab.set_policy(@admin, "c-1", entries, fallback).status() == 303
+}
+
+fn Story.resume_first_boot(self) -> Int {
+  expect cannot_resume(@resume("disk network"), "never booted")
+  expect @admin.get("/machines/c-1").contains("No boots yet.")
+
+  a = @boot("disk network", "disk network")
+  expect resumes(@resume("disk network"), a, "disk network")
+  reordered = resume_with(@machine, ["network", "disk", "disk", "SanDisk Ultra"])
+  expect resumes(reordered, a, "disk network")
+  kill()
+  start([])
+  expect resumes(@resume("disk network"), a, "disk network")
+  expect cells(@admin.get("/machines/c-1")).map(row => row[1..].join(" | "))
+    == ["disk, network | disk, network |  | No report"]
+  a
+}
+
+fn Story.change_devices(self, a: Int) {
+  expect cannot_resume(@resume("disk"), "devices")
+  expect cannot_resume(@resume("disk network cdrom"), "devices")
+  expect resumes(@resume("disk network"), a, "disk network")
+}
+
+fn Story.edit_policy(self, a: Int) {
+  @set_policy("{first_policy}\ncdrom")
+  expect resumes(@resume("disk network"), a, "disk network")
+  @set_policy("network\ndisk")
+  expect cannot_resume(@resume("disk network"), "policy")
+  @set_policy(first_policy)
+  expect resumes(@resume("disk network"), a, "disk network")
+}
+
+fn Story.report_and_fall_back(self, a: Int) {
+  expect report(@machine, a, "succeeded").status() == 204
+  expect cannot_resume(@resume("disk network"), "report")
+  b = @boot("", "shell")
+  expect resumes(@resume(""), b, "shell")
+  @set_policy(first_policy, "rescue")
+  expect cannot_resume(@resume(""), "policy")
+  @set_policy(first_policy)
+}
+
+fn Story.boot_again(self) -> Int {
+  c = @boot("disk", "disk")
+  expect cannot_resume(@resume(""), "devices")
+  expect resumes(@resume("disk"), c, "disk")
+  expect cells(@admin.get("/machines/c-1")).size == 3
+  c
+}
+
+fn Story.refuse_others(self, c: Int) {
+  expect cannot_resume(lab.resume(@other, "disk"), "never booted")
+  expect lab.resume(anonymous(), "disk").status() == 401
+  expect @machine.post("/boots/resume", `{"present": ["disk", 7]}`).status() == 400
+  rekeyed = lab.with_key(lab.new_key(@admin, "c-1"))
+  expect @resume("disk").status() == 401
+  expect resumes(lab.resume(rekeyed, "disk"), c, "disk")
+}
+
+test "a loader resumes its latest boot until the devices, the order or a report end that" {
+  with_server(() => {
+    admin = signed_in("admin")
+    (machine, other) = (enroll(admin, "c-1", first_policy), enroll(admin, "c-2", first_policy))
+    story = Story { admin, machine, other }
+    a = story.resume_first_boot()
+    story.change_devices(a)
+    story.edit_policy(a)
+    story.report_and_fall_back(a)
+    story.refuse_others(story.boot_again())
+  })
+}
+
+test "an old boot can be resumed, and then reported on as usual" {
+  with_server(() => {
+    machine = enroll(signed_in("admin"), "rack-1", "disk")
+    id = lab.boot_with(machine, ["disk", "USB", "disk"]).int_at("id")
+    kill()
+    wait(400 * 24h)
+    start([])
+    before = test_db.rows("select * from boot")
+    expect resumes(lab.resume(machine, "disk"), id, "disk")
+    expect cannot_resume(lab.resume(machine, "usb"), "devices")
+    expect test_db.rows("select * from boot") == before
+
+    expect report(machine, id, "failed", "no kernel").status() == 204
+    expect cannot_resume(lab.resume(machine, "disk"), "report")
+  })
+}
+
+test "a boot that applied an override can't be resumed, but the next one can" {
+  // With "disk", the policy alone would give the same order.
+  device = each("installer", "disk")
+  with_server(() => {
+    admin = signed_in("admin")
+    machine = enroll(admin, "rack-1", "disk")
+    _ = set_override(admin, "rack-1", device)
+    expect boot(machine, "disk installer").text_at("order.0") == device
+    expect cannot_resume(lab.resume(machine, "disk installer"), "override")
+
+    id = boot(machine, "disk installer").int_at("id")
+    expect resumes(lab.resume(machine, "disk installer"), id, "disk")
+  })
+}
+
+test "a boot whose override's device was absent is resumed without the override" {
+  with_server(() => {
+    admin = signed_in("admin")
+    machine = enroll(admin, "rack-1", "disk")
+    _ = set_override(admin, "rack-1", "installer")
+    id = boot(machine, "disk").int_at("id")
+    expect resumes(lab.resume(machine, "disk"), id, "disk")
+    expect cannot_resume(lab.resume(machine, "disk installer"), "devices")
+  })
+}
+
+test "a resume leaves a pending override for the next boot, whether it's answered or refused" {
+  with_server(() => {
+    admin = signed_in("admin")
+    machine = enroll(admin, "rack-1", "disk")
+    id = boot(machine, "disk installer").int_at("id")
+    _ = set_override(admin, "rack-1", "installer")
+    expect resumes(lab.resume(machine, "disk installer"), id, "disk")
+    expect cannot_resume(lab.resume(machine, "installer"), "devices")
+    expect has_pending(admin, "rack-1")
+    expect order_of(boot(machine, "disk installer")) == "installer disk"
+  })
+}
+
+test "a resume refuses a bad key or body just as a boot request does" {
+  with_server(() => {
+    admin = signed_in("admin")
+    replaced = enroll(admin, "rack-1", "disk")
+    machine = lab.with_key(lab.new_key(admin, "rack-1"))
+    good = `{"present": ["disk"]}`
+    requests: List<(TestClient, Text, Int)> = [
+      (anonymous(), good, 401),
+      (admin, good, 401),
+      (replaced, good, 401),
+      (machine, "disk", 400),
+      (machine, "\{}", 400),
+      (machine, `{"present": ["disk", 7]}`, 400),
+      (machine, `{"present": ["disk"], "id": 1}`, 400),
+      (machine, "\{\"present\": [{"\"disk\",".repeat(1_000)}\"disk\"]}", 400),
+      (machine, "\{\"present\": [\"{"X".repeat(4 << 20)}\"]}", 413),
+    ]
+    for (client, body, status) in requests {
+      (booted, resumed) = (client.post("/boots", body), client.post("/boots/resume", body))
+      expect booted.status() == status and resumed.status() == status
+      expect resumed.body == booted.body
+    }
+
+    id = boot(machine, "disk").int_at("id")
+    expect resumes(lab.resume(machine, "disk {"{"X".repeat(200)} ".repeat(999)}"), id, "disk")
+  })
+}
