@@ -52,6 +52,7 @@ type Step =
   | resend(u8)
   | cancel(Rack, u8)
   | boot(Rack, Present)
+  | resume(Rack, Present)
   | report(Rack, u8, Outcome)
   | replace_key(Rack)
   | start_round(RoundName, Racks, Device)
@@ -95,8 +96,8 @@ data Model {
   rounds: List<Round> = [],
 }
 
-fn Machine.order(self, present: [Device]) -> List<Text> {
-  var wanted: List<Device?> = [@pending?.device]
+fn Machine.order(self, override: Device?, present: [Device]) -> List<Text> {
+  var wanted: List<Device?> = [override]
   for entry in @entries {
     wanted.push(if present.has(entry.device) { entry.device } else { entry.fallback })
   }
@@ -173,7 +174,7 @@ fn Model.cancel(edit self, rack: Rack, pick: u8) {
   if is_pending { @machines[Int(rack)].pending = none }
 }
 
-fn Model.boot(edit self, rack: Rack, names: [Name]) {
+fn sort_out(names: [Name]) -> (List<Device>, List<Odd>) {
   var present = List<Device>(), ignored = List<Odd>()
   for name in names {
     match name {
@@ -182,8 +183,13 @@ fn Model.boot(edit self, rack: Rack, names: [Name]) {
     }
   }
 
+  (present, ignored)
+}
+
+fn Model.boot(edit self, rack: Rack, names: [Name]) {
+  (present, ignored) = sort_out(names)
   edit machine = @machines[Int(rack)]
-  (order, override) = (machine.order(present), copy machine.pending)
+  (order, override) = (machine.order(machine.pending?.device, present), copy machine.pending)
   reply = lab.boot_with(machine.client, names.map(name => name.sent()))
   expect reply.status() == 201 and reply.json_at("order") == json.encode(order)
   expect reply.json_at("override") == match override?.device {
@@ -194,6 +200,27 @@ fn Model.boot(edit self, rack: Rack, names: [Name]) {
 
   machine.pending = none
   @boots.push(Boot { id: reply.int_at("id"), rack, present, ignored, order, override })
+}
+
+fn Model.resume(self, rack: Rack, names: [Name]) {
+  present = sort_out(names).0
+  machine = @machines[Int(rack)]
+  reply = lab.resume_with(machine.client, names.map(name => name.sent()))
+  if @boots.last_where(past => past.rack == rack) is some(latest)
+      and latest.outcome is none
+      and not (latest.override is some(taken) and latest.present.has(taken.device))
+      and Device.all.all(device => present.has(device) == latest.present.has(device))
+      and machine.order(none, present) == latest.order {
+    expect lab.resumes(reply, latest.id, latest.order.join(" "))
+  } else {
+    expect reply.status() == 409 and reply.text_at("error") == "cannot_resume"
+  }
+}
+
+// A generated list seldom has just the devices of the machine's latest boot.
+fn Model.resume_latest(self, rack: Rack) {
+  latest = @boots.last_where(past => past.rack == rack) else return
+  @resume(rack, latest.present.reversed().map(device => Name.plain(device)))
 }
 
 fn Model.report(edit self, rack: Rack, pick: u8, outcome: Outcome) {
@@ -382,6 +409,7 @@ fn agrees(steps: [Step]) {
         :resend(pick) => model.resend(pick)
         :cancel(rack, pick) => model.cancel(rack, pick)
         :boot(rack, present) => model.boot(rack, present)
+        :resume(rack, present) => model.resume(rack, present)
         :report(rack, pick, outcome) => model.report(rack, pick, outcome)
         :replace_key(rack) => model.replace_key(rack)
         :start_round(name, chosen, device) => model.start_round(name, chosen, device)
@@ -393,6 +421,7 @@ fn agrees(steps: [Step]) {
         }
       }
 
+      for rack in Rack.all { model.resume_latest(rack) }
       for rack in Rack.all { model.check_page(rack) }
       for round in model.rounds { model.check_round(round) }
     }
