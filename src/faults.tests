@@ -133,6 +133,24 @@ test "whatever fails during a report, sending it again saves it" {
   })
 }
 
+// A 409 would make the loader start a new boot.
+test "whatever fails during a resume, it changes nothing and can be sent again" {
+  set_time_limit(5m)
+  with_server(() => {
+    admin = signed_in("admin")
+    machine = enroll(admin, "rack-1", "disk")
+    id = boot(machine, "disk usb").int_at("id")
+    _ = set_override(admin, "rack-1", "usb")
+    before = test_db.rows("select * from boot")
+    during = simulate(() => lab.resume(machine, "disk usb"))
+
+    expect not is_refused(during)
+    if during.end is :status(200) { expect lab.resumes(during, id, "disk") }
+    expect lab.resumes(lab.resume(machine, "disk usb"), id, "disk")
+    expect test_db.rows("select * from boot") == before and all_pending() == ["rack-1 usb"]
+  })
+}
+
 test "whatever fails while a round is started or retried, it sets all or none, and only once" {
   set_time_limit(15m)
   is_retry = each(false, true)

@@ -206,6 +206,59 @@ test "of two different reports of one boot at once, one is saved whole and the o
   })
 }
 
+test "resumes that race a boot never get its override" {
+  set_time_limit(120s)
+  with_server(() => {
+    admin = signed_in("admin")
+    machine = enroll(admin, "rack-1", "disk")
+    id = boot(machine, "disk usb").int_at("id")
+    _ = set_override(admin, "rack-1", "usb")
+    (resumed, booted) = race(
+      () => tasks.map_index(2, _ => lab.resume(machine, "disk usb")),
+      () => boot(machine, "disk usb"),
+    )
+    expect order_of(booted) == "usb disk"
+    expect resumed.all(
+      reply => lab.resumes(reply, id, "disk") or lab.cannot_resume(reply, "override")
+    )
+    expect test_db.rows("select id from boot").size == 2
+  })
+}
+
+test "a resume that races a report or a policy edit ends as if one came first" {
+  set_time_limit(120s)
+  rival = each("report", "policy")
+  with_server(() => {
+    admin = signed_in("admin")
+    machine = enroll(admin, "rack-1", "disk\nusb")
+    id = boot(machine, "disk usb").int_at("id")
+    (resumed, _) = race(
+      () => lab.resume(machine, "disk usb"),
+      () => if rival == "report" {
+        expect lab.report(machine, id, "failed").status() == 204
+      } else {
+        expect lab.set_policy(admin, "rack-1", "usb\ndisk").status() == 303
+      },
+    )
+    expect lab.resumes(resumed, id, "disk usb") or lab.cannot_resume(resumed, rival)
+    expect lab.cannot_resume(lab.resume(machine, "disk usb"), rival)
+  })
+}
+
+test "a resume that signed in before its key was replaced is refused as a boot is" {
+  (held_for, code) = each((1s, "key_ended"), (10s, "bad_key"))
+  with_server(() => {
+    admin = signed_in("admin")
+    machine = enroll(admin, "rack-1", "disk")
+    _ = boot(machine, "disk")
+    (resumed, _) = tasks.all(
+      () => lab.resume(machine.with_slow_body(held_for), "disk"),
+      () => after(100ms, () => lab.new_key(admin, "rack-1")),
+    )
+    expect resumed.status() == 401 and resumed.text_at("error") == code
+  })
+}
+
 test "of two rounds that start at once and share a machine, one gets all and the other none" {
   set_time_limit(5m)
   with_server(() => {
