@@ -3,7 +3,7 @@
 import time
 from concurrent.futures import ThreadPoolExecutor
 
-from lab import PORTS, boot, call, enroll, report, serving, sign_in, submit
+from lab import PORTS, boot, call, enroll, report, resume, serving, sign_in, submit
 
 MACHINES = 300
 REQUESTS_EACH = 4
@@ -31,6 +31,21 @@ def power_on_the_lab(session):
     for at in range(0, len(orders), REQUESTS_EACH):
         own = orders[at:at + REQUESTS_EACH]
         assert sorted(own) == expected, own
+    return machines
+
+
+def restart_the_loaders(machines):
+    def boot_and_resume(machine):
+        answer = boot(machine, ["network", "disk"])
+        for n in range(REQUESTS_EACH):
+            assert resume(machine, ["disk", "network"], PORTS[n % 2]) == answer
+        report(machine, answer["id"], "no kernel")
+        assert resume(machine, ["disk", "network"], PORTS[1], 409)["error"] == "cannot_resume"
+
+    began = time.monotonic()
+    with ThreadPoolExecutor(200) as pool:
+        list(pool.map(boot_and_resume, machines))
+    print(f"{len(machines)} boots with their resumes and reports took {time.monotonic() - began:.1f} s")
 
 
 def repeat_a_key(session):
@@ -55,6 +70,7 @@ def send_the_largest(session):
     for _ in range(20):
         answer = boot(machine, devices)
         assert answer["order"] == devices[:-101:-1]
+        assert resume(machine, devices[::-1]) == answer
         report(machine, answer["id"], "\U0001F4A5" * 2000)
 
     began = time.monotonic()
@@ -69,13 +85,17 @@ def send_the_longest_names(session):
         began = time.monotonic()
         assert boot(machine, [name] * 999 + ["disk"])["order"] == ["disk"]
         print(f"a boot with the longest names took {time.monotonic() - began:.2f} s")
+        began = time.monotonic()
+        assert resume(machine, [name] * 999 + ["disk"])["order"] == ["disk"]
+        print(f"resuming it took {time.monotonic() - began:.2f} s")
     assert call("GET", "/machines/odd", headers=session).text.count(" and 989 more") == 3
 
 
 def main():
     with serving(PORTS[0]), serving(PORTS[1]):
         session = sign_in()
-        power_on_the_lab(session)
+        machines = power_on_the_lab(session)
+        restart_the_loaders(machines)
         repeat_a_key(session)
         send_the_largest(session)
         send_the_longest_names(session)

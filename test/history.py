@@ -9,7 +9,7 @@ import re
 import subprocess
 import time
 
-from lab import boot, call, enroll, report, serving, sign_in, submit
+from lab import boot, call, enroll, report, resume, serving, sign_in, submit
 
 MACHINES = 100
 BOOTS = 20_000
@@ -59,6 +59,7 @@ def requests(session, machine):
     return {
         "the first page": lambda: call("GET", "/", headers=session),
         "two machines' pages": lambda: (page_through("rack-1"), page_through("rack-2")),
+        "a resume": lambda: resume(machine, ["disk"]),
         "a boot and its report": lambda: report(machine, boot(machine, ["disk"])["id"], ""),
     }
 

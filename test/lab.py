@@ -47,6 +47,10 @@ def boot(machine, present, port=PORTS[0]):
     return json.loads(call("POST", "/boots", json.dumps({"present": present}), machine, port, 201).text)
 
 
+def resume(machine, present, port=PORTS[0], expect=200):
+    return json.loads(call("POST", "/boots/resume", json.dumps({"present": present}), machine, port, expect).text)
+
+
 def report(machine, boot_id, detail):
     body = json.dumps({"outcome": "failed", "detail": detail})
     call("PUT", f"/boots/{boot_id}/report", body, machine, expect=204)

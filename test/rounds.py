@@ -7,7 +7,7 @@ import time
 from concurrent.futures import ThreadPoolExecutor
 from contextlib import contextmanager
 
-from lab import PORTS, boot, call, enroll, report, serving, sign_in, submit
+from lab import PORTS, boot, call, enroll, report, resume, serving, sign_in, submit
 
 NAMES = [f"big-{n}".ljust(64, "_") for n in range(1000)]
 BOOTING_AT_ONCE = 50
@@ -62,6 +62,23 @@ def rebooting(machines):
             loop.result()
 
 
+def run_while_resuming(session, machines):
+    """A round's overrides wait for each machine's next boot, and the round fails no resume."""
+    present = ["disk", "installer"]
+    stuck = [(machine, boot(machine, present)) for machine in machines[:BOOTING_AT_ONCE]]
+    with ThreadPoolExecutor(len(stuck) + 1) as pool:
+        def keep_resuming(n):
+            machine, answer = stuck[n]
+            while not started.done():
+                assert resume(machine, present, PORTS[n % 2]) == answer
+
+        started = pool.submit(submit, session, "/rounds", name="stuck", device="installer", machines="big-*")
+        list(pool.map(keep_resuming, range(len(stuck))))
+        started.result()
+    assert states(session, "stuck") == {name: "Waiting" for name in NAMES}
+    submit(session, "/rounds/stuck/cancel")
+
+
 def run_while_rebooting(session, machines):
     """The largest policies make a round's transaction as long as it gets."""
     entries = "\n".join(f"{n:064} else {n + 100:064}" for n in range(100))
@@ -103,6 +120,7 @@ def main():
         with ThreadPoolExecutor(3) as pool:  # Each key takes a password hash, which is slow.
             machines = list(pool.map(lambda name: enroll(session, name, "disk"), NAMES))
         cancel_during_one_boot_each(session, machines)
+        run_while_resuming(session, machines)
         run_while_rebooting(session, machines)
         show_the_largest(session, machines)
 
