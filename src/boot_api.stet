@@ -66,6 +66,19 @@ spec fn tells(reply: BootReply, id: Int, answer: Answer) -> Bool {
 }
 
 fn resume_boot(caller: KeyHolder, edit tx: Tx, request: BootRequest) -> BootReply {
+  // Answered or refused, it leaves the history and any pending override alone.
+  claim never uses db.Db.write
+
+  // The reply is a boot that can go on with the devices that the machine sent, and has no override.
+  claim if succeeds { result.override is none }
+  claim if succeeds {
+    any fleet.resume_boot(_, _, present) returned boot {
+      present == Presence.of(request.names()).devices
+        and result.id == boot.id
+        and result.order == boot.boot_order
+    }
+  }
+
   machine = access.own_machine(edit tx, caller)
   boot = fleet.resume_boot(edit tx, machine, Presence.of(request.names()).devices)
   BootReply { id: boot.id, order: boot.boot_order, override: none }

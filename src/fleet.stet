@@ -200,6 +200,17 @@ fn save_boot(edit tx: Tx, boot: NewBoot) {
 // reads, so it needs no lock on the plan: the transaction sees the boots and the policy at one
 // moment.
 pub fn resume_boot(edit tx: Tx, machine: OwnMachine, present: [Device]) -> PastBoot {
+  // It's the boot that was found for the caller's own machine, and it passed the check.
+  claim if succeeds {
+    any latest_boot(_, own) returned found { own.id == machine.id and found == some(result) }
+  }
+
+  claim if succeeds {
+    any saved_policy(_, own) returned policy {
+      own.id == machine.id and resume.can_go_on(result, policy, present)
+    }
+  }
+
   boot = latest_boot(edit tx, machine) else fail resume.refusal("This machine has never booted.")
   boot.check_resumable(saved_policy(edit tx, machine), present)
   boot

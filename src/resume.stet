@@ -13,6 +13,19 @@ pub data PastBoot is Row {
 
 // Fails with 409 unless this boot can go on, with the policy and the devices as they are now.
 pub fn PastBoot.check_resumable(self, policy: Policy, present: [Device]) {
+  claim succeeds == can_go_on(self, policy, present)
+
+  // The harm that must never happen: a restart reimages a machine again, or boots it from a device
+  // that's gone or that a technician has taken out of its policy.
+  claim if succeeds {
+    every device in @boot_order {
+      device == policy.fallback
+        or (present.has(device) and any entry in policy.entries {
+          entry.device == device or entry.fallback == some(device)
+        })
+    }
+  }
+
   if @has_report { fail refusal("The latest boot already has a report.") }
 
   // Sending its order again would hand out the override a second time.
@@ -30,3 +43,11 @@ pub fn PastBoot.check_resumable(self, policy: Policy, present: [Device]) {
 }
 
 pub fn refusal(why: error.Sentence) -> error.Error { error.conflict(why, code: "cannot_resume") }
+
+pub spec fn can_go_on(boot: PastBoot, policy: Policy, present: [Device]) -> Bool {
+  not boot.has_report
+    and not boot.is_override_applied
+    and present.all(device => boot.present.has(device))
+    and boot.present.all(device => present.has(device))
+    and boot.boot_order == policy.boot_order(none, present)
+}
