@@ -56,6 +56,24 @@ The machine asks for its order, and reports on that boot by its id:
 
 `outcome` is `succeeded` or `failed`, and `detail` is optional. `applied` is false if the override's device wasn't present. A machine's errors are JSON, with an `error` code and a `message`.
 
+### Resuming a boot
+
+A boot loader that has restarted, and forgotten its reply, first tries to resume, with the same key and body:
+
+    curl $URL/boots/resume -H "Authorization: Bearer $KEY" --json '{"present": ["network", "disk", "installer"]}'
+    # {"id":2,"order":["disk","network"],"override":null}
+
+    curl $URL/boots/resume -H "Authorization: Bearer $KEY" --json '{"present": ["disk"]}'
+    # {"error":"cannot_resume","message":"The devices present aren't those of the latest boot."}
+
+A 200 has the id and the order of the machine's latest boot, and the machine reports on that id as usual. It adds nothing to the history, and works any number of times, however old the boot is. An override that's pending stays so until the next `POST /boots`.
+
+On a 409 `cannot_resume`, the loader sends `POST /boots`. That happens if:
+- The machine has never booted, or its latest boot has a report.
+- That boot applied an override, which is only handed out once.
+- The devices present aren't those of that boot. Their order, repeats and ignored names make no difference.
+- The policy now gives another order for those devices.
+
 ### Rounds
 
 A round sets one override on up to 1,000 machines, and follows each to its outcome. Start one under Rounds, with a name that no round has had, a device and a list of machines. In that list, `rack-*` means every machine whose name begins with `rack-`. Preview spells those out, and changes nothing.
@@ -94,6 +112,11 @@ A machine that boots while its round is being started, retried or canceled waits
 - Editing the policy or setting another override can't drop or replace a pending one. Canceling removes only the one that it names.
 - An edit that says which policy it was shown replaces no other. It's refused only if the saved policy is neither that one nor the new one. Boots and overrides leave the policy alone.
 
+**Proved,** for every boot, policy and list of present devices (src/resume.stet, src/fleet.stet and src/boot_api.stet):
+- A boot passes a resume's check exactly when it has no report, applied no override, had the same devices, and has the order that the policy alone gives for them.
+- A resume only answers with the id and the order of a boot that passed, and never names an override. Finding the machine's own latest boot and its policy is only tested, and so is answering whenever that boot passes.
+- A resume's handler makes no write to the database, whether it answers or refuses.
+
 **Proved,** for every form and every list of machines (src/selection.stet and src/round.stet):
 - A round's form only selects machines that it names, or whose names begin as one of its items says, and never more than 1,000. That it misses none is only tested.
 - A machine counts as Succeeded exactly when the boot that was found for it applied the override and reported success. Finding that boot is only tested.
@@ -125,18 +148,19 @@ They don't cover migrations or other programs, so someone with psql can still de
 - The database refuses to record one override at two boots, a new boot with another's id, or a round with another's name. It also refuses to edit a pending override, a boot's answer, its ignored names or its first report.
 
 **Only tested,** against Postgres:
-- For generated runs of edits, overrides, resent idempotency keys, cancels, rounds, retries, boots, reports, new keys and crashes, the replies, the machines' histories and the rounds' pages agree with a plain model.
+- For generated runs of edits, overrides, resent idempotency keys, cancels, rounds, retries, boots, resumes, reports, new keys and crashes, the replies, the machines' histories and the rounds' pages agree with a plain model.
 - Whatever strings a machine adds to its list, it gets the same answer. Its page shows them cut short and made safe.
 - An idempotency key sets one override, even if its repeats race each other, reach two servers, or follow any single fault.
 - For generated edits from two open pages and a script, a page only replaces the policy that it showed. Of two that save at once, one is refused.
 - For generated starts and account changes, an admin manages just the technicians and the earlier admins. Two admins who are added at once aren't equals.
 - Exactly one of several simultaneous requests gets an override, including when 300 machines ask two servers at once.
 - A boot that races a cancel, a new override, a policy edit or a new key ends as if one came first. So do two different reports of one boot. The tests try some of the possible orders, and not all.
+- A resume that races a boot, a report or a policy edit ends as if one came first, and no single fault during one changes the history or a pending override. It works at either of two servers, and while a round starts.
 - An override stays gone after a failed or unreported boot.
 - No single simulated fault, such as a crash, an outage or a lost message, loses or repeats an override. Each is tried during a boot, and while an override is set or canceled or a key is replaced. A report can be sent again after any of them.
 - A start or a retry sets all of its overrides or none after any single fault, and resending it sets no more. Two rounds that share a machine or a name, two retries, or a round and a boot, a report or an override end as if one came first.
 - Starting, retrying and canceling 1,000 machines while they boot at two servers fails none of their requests.
 - Only a machine's own key reaches its override and its boots, and only technicians reach the pages and forms. No reply tells another machine or a stranger that an override is pending.
-- A page, a boot or a report reads at most 200 rows of a history of 20,000 boots, whether one machine has them all or many share them.
+- A page, a boot, a resume or a report reads at most 200 rows of a history of 20,000 boots, whether one machine has them all or many share them.
 - With 1,000 rounds in the history, a page or a round's form reads at most three rows of the boots, the rounds or their overrides for each machine or boot that it covers.
 - Reading a typed policy, the reports, the accounts, and what the pages show.
