@@ -104,7 +104,7 @@ A machine that boots while its round is being started, retried or canceled waits
 
 ## What's proved, and what's tested
 
-**Proved,** for every policy, override and list of present devices (src/policy.stet, src/plan.stet and src/presence.stet):
+**Proved about boot orders and overrides,** for every policy, override and list of present devices (src/policy.stet, src/plan.stet and src/presence.stet):
 - A device counts as present exactly when the machine reported its name, whatever odd names came with it.
 - An order is never empty, and has no device twice.
 - If the override's device or any listed device is present, the order has just the present devices that those call for, with the override's first and the rest in policy order. Otherwise it's the declared fallback alone.
@@ -112,34 +112,34 @@ A machine that boots while its round is being started, retried or canceled waits
 - Editing the policy or setting another override can't drop or replace a pending one. Canceling removes only the one that it names.
 - An edit that says which policy it was shown replaces no other. It's refused only if the saved policy is neither that one nor the new one. Boots and overrides leave the policy alone.
 
-**Proved,** for every boot, policy and list of present devices (src/resume.stet, src/fleet.stet and src/boot_api.stet):
-- A boot passes a resume's check exactly when it has no report, applied no override, had the same devices, and has the order that the policy alone gives for them.
-- A resume only answers with the id and the order of a boot that passed, and never names an override. Finding the machine's own latest boot and its policy is only tested, and so is answering whenever that boot passes.
-- A resume's handler makes no write to the database, whether it answers or refuses.
+**Proved about resuming,** for every boot, policy and list of present devices (src/resume.stet, src/fleet.stet and src/boot_api.stet):
+- A boot counts as resumable exactly when it has no report, applied no override, had the same devices, and has the order that the policy alone gives for them.
+- A resume only answers with the id and the order of a resumable boot, and never names an override. That it does answer whenever the latest boot is resumable is only tested.
+- A resume never changes the history, a policy or an override, whether it's answered or refused.
 
-**Proved,** for every form and every list of machines (src/selection.stet and src/round.stet):
-- A round's form only selects machines that it names, or whose names begin as one of its items says, and never more than 1,000. That it misses none is only tested.
-- A machine counts as Succeeded exactly when the boot that was found for it applied the override and reported success. Finding that boot is only tested.
-- A retry's form is only accepted if `retries` is the round's number. It only chooses listed machines of the round that haven't succeeded and have nothing pending. Reading those facts, and locking them until the commit, is only tested.
+**Proved about rounds,** for every form and every list of machines (src/selection.stet and src/round.stet):
+- A round's form only selects machines that its list names or matches with a `*`, and never more than 1,000. That it misses none is only tested.
+- A machine counts as Succeeded exactly when the boot that took its latest override in the round applied it and reported success. The other five states are only tested.
+- A retry's form is only accepted if `retries` is how many retries the round has had. It only selects listed machines of the round that haven't succeeded and have nothing pending.
 
 **Proved for every route,** including any that's added later (src/main.stet lists the functions that may write, and their claims are in src/fleet.stet, src/fleet_rounds.stet, src/boot_api.stet, src/machine_forms.stet and src/machine_keys.stet):
-- A change to a machine's plan only ends its override in two ways. A technician cancels that override, or that machine boots and the boot is recorded with it.
-- Setting or canceling one machine's override only succeeds if a plan took that device, or gave up that override.
-- A round never replaces a pending override, and setting its overrides fails if a plan that it loaded had one. Canceling it only removes an override whose id was found among the round's.
-- A boot's reply and its row in the history both have the order and the override from that machine's own plan, for the devices that it sent.
-- A policy is only edited with the policy that its form says was shown, if the form names one.
+- A pending override only ends in two ways. A technician cancels it, or its machine boots and the boot is recorded with it.
+- Setting one machine's override either makes that device pending or fails. Canceling one either removes the override that was named or fails.
+- A round never replaces a pending override, and setting its overrides fails if it meets one. Canceling a round only removes its own overrides.
+- A boot's reply and its entry in the history both have the order and the override that are due to that machine, for the devices that it sent.
+- A form that says which policy its page showed never replaces a different one.
 - A key is only made or replaced after a technician's password has been checked.
 
-**Where those proofs stop.** These are only tested:
-- Locking and loading a plan, saving it just as the change left it, and committing it together with the boot's row.
-- That only the cancel form asks for a cancel, and only `POST /boots` for a boot. The same goes for the forms that set an override or a policy, and for a round's.
-- Finding a round's own overrides, loading the plan of each of its machines, and committing all of a start, a retry or a cancel together.
-- That a page's form names the policy that the page showed. A page that was opened before forms did that saves as a script does.
-- That the statements which add a machine, save a report, record a round and rank an admin leave overrides alone.
-- Finding which machine a key or a name belongs to, and saving what a technician typed in a form.
-- Reading a boot request's names from JSON, writing the reply, and reading the history back for the pages.
+**Where those proofs stop.** They're about what the server decides from the data that it's given. These jobs are only tested:
+- **Finding the right data:** which machine a key or a name belongs to, its policy and pending override, its own latest boot for a resume, a round's own machines and overrides, and the boot that took each of those.
+- **Locking and saving it.** So it's tested, and not proved, that simultaneous requests can't both get an override, that an override ends in the same commit that records its boot, and that a round's start, retry or cancel is all or nothing.
+- **Reading requests:** a boot request's names, what a technician typed, and splitting a round's list into names and patterns.
+- **Doing what a form asked:** that a round's overrides go to just the machines that were selected, with the form's device, and that a form which answers 303 made its change or was a repeat.
+- **Doing it only when asked:** that only `POST /boots` starts a boot, and that only the form for the job sets or cancels an override, edits a policy or changes a round.
+- **Writing replies and pages,** including that a page's form names the policy that the page showed. A page that was opened before forms did that saves as a script does.
+- **The other writes:** that adding a machine, saving a report, recording a round and ranking an admin leave overrides alone.
 
-They don't cover migrations or other programs, so someone with psql can still delete a pending override.
+The proofs don't cover migrations or other programs, so someone with psql can still delete a pending override.
 
 **Checked by the compiler:** a technician and a machine have different types, so a function that takes one can't be given the other.
 
