@@ -65,8 +65,13 @@ type Steps = List<Step> where it.size <= 18
 
 data Override { id: Text, device: Device, set_by: Person, round: RoundName? }
 
-// `latest` has the id of each machine's latest override in the round.
-data Round { name: RoundName, device: Device, latest: Map<Rack, Text> = Map(), retries: Int = 0 }
+data Round {
+  name: RoundName,
+  device: Device,
+  boots_before: Int,                // how many the lab had had when it started
+  latest: Map<Rack, Text> = Map(),  // the id of each machine's latest override in it
+  retries: Int = 0,
+}
 
 data Machine {
   client: TestClient,
@@ -253,7 +258,7 @@ fn Model.start_round(edit self, name: RoundName, chosen: Racks, device: Device) 
   ])
   expect reply.status() == if is_allowed { 303 } else { 409 }
   if not is_allowed { return }
-  @rounds.push(Round { name, device })
+  @rounds.push(Round { name, device, boots_before: @boots.size })
   @note_round(@rounds.size - 1, chosen, :admin)
 }
 
@@ -272,7 +277,8 @@ fn Model.retry(edit self, pick: u8, chosen: Racks, is_stale: Bool) {
   if chosen.racks.any(rack => not round.latest.has(rack)) {
     expect status == 400
   } else if is_stale
-      or chosen.racks.any(rack => not @is_free(rack) or @state(round, rack) == "Succeeded") {
+      or chosen.racks.any(rack => not @is_free(rack) or @state(round, rack) == "Succeeded")
+      or chosen.racks.any(rack => @is_done(round, rack)) {
     expect status == 409
   } else {
     expect status == 303
@@ -304,19 +310,36 @@ fn Model.state(self, round: Round, rack: Rack) -> Text {
   if not taken.present.has(round.device) { "Device absent" } else { taken.row()[3] }
 }
 
+fn Model.is_done(self, round: Round, rack: Rack) -> Bool {
+  var is_done = false
+  for past in @boots[round.boots_before..] {
+    if past.rack == rack
+        and past.override?.device == some(round.device)
+        and past.present.has(round.device) {
+      is_done = past.outcome == some(:succeeded)
+    }
+  }
+
+  is_done
+}
+
 fn Model.check_round(self, round: Round) {
-  var rows = List<Text>(), counts = List<Text>(), suggested = List<Text>()
+  var rows = List<Text>(), counts = List<Text>(), suggested = List<Text>(), marked = List<Text>()
   for state in ["Failed", "Device absent", "No report", "Waiting", "Canceled", "Succeeded"] {
     racks = Rack.all.filter(rack => @state(round, rack) == state)
     counts.push("{racks.size} {state}")
     for rack in racks {
       rows.push("{rack.name} {state}")
-      if state is "Failed" | "Device absent" { suggested.push(rack.name) }
+      is_done = @is_done(round, rack)
+      if is_done and state != "Succeeded" { marked.push(rack.name) }
+      if not is_done and state is "Failed" | "Device absent" { suggested.push(rack.name) }
     }
   }
 
   name = round.name.name
-  expect cells(@admin.get("/rounds/{name}")).map(row => row[..2].join(" ")) == rows
+  shown = cells(@admin.get("/rounds/{name}"))
+  expect shown.map(row => row[..2].join(" ")) == rows
+  expect shown.filter(row => row[2].contains("Already done")).map(row => copy row[0]) == marked
   expect lab.retry_form(@admin, name) == (suggested.join("\n"), "{round.retries}")
   expect cells(@admin.get("/rounds")).any(row => row[0] == name and row[3] == counts.join(", "))
 }
@@ -393,6 +416,41 @@ test "a round that's under way agrees with the model" (steps: RoundSteps) {
     }
   }
 
+  agrees(all)
+}
+
+// Where a machine's override comes from.
+type Source = by_hand(Device) | second_round(Device) | retry(u8)
+
+// One machine is given an override and boots, or reports late on an earlier boot.
+type Visit = reimage(Source, is_usb_absent: Bool, Outcome?) | report(u8, Outcome)
+type Visits = List<Visit> where it.size <= 5
+
+test "a machine that's reimaged in and out of rounds agrees with the model" (
+  earlier: Outcome?,
+  visits: Visits,
+) {
+  set_time_limit(10m)
+  var all: List<Step> = [:set_override(:left, :usb), :boot(:left, [:plain(:usb)])]
+  if earlier is some(reported) { all.push(:report(:left, 0, reported)) }
+  all.append([:start_round(:monday, :both, :usb), :cancel_round(0)])
+  for visit in visits {
+    match visit {
+      :reimage(source, is_usb_absent, outcome) => {
+        all.push(match source {
+          :by_hand(device) => :set_override(:left, device)
+          :second_round(device) => :start_round(:friday, :left, device)
+          :retry(pick) => :retry(pick, :left, false)
+        })
+
+        all.push(:boot(:left, [:plain(:disk), :plain(if is_usb_absent { :null } else { :usb })]))
+        if outcome is some(reported) { all.push(:report(:left, 0, reported)) }
+      }
+      :report(pick, outcome) => all.push(:report(:left, pick, outcome))
+    }
+  }
+
+  all.append([:retry(1, :both, false), :retry(0, :left, false)])
   agrees(all)
 }
 

@@ -2,7 +2,7 @@
 import sql
 import tasks
 import server/db { Db }
-import server/scenarios { Reply }
+import server/scenarios { Reply, TestClient }
 import server/test_db
 import ./lab {
   all_pending, boot, boots_with_override, enroll, has_pending, order_of, set_override, signed_in,
@@ -394,6 +394,53 @@ test "a report that comes while a retry is held up waits for it" {
     )
     expect retried == 303 and shown == ["a-1 Waiting"]
   })
+}
+
+test "a retry that's held up spares a machine that was mended meanwhile" {
+  // Either its whole reimage comes after the retry has read the round, or just the report does.
+  has_booted = each(false, true)
+  with_server(() => {
+    admin = signed_in("admin")
+    machine = canceled_in_round(admin)
+    early: Int? = if has_booted { reimage_by_hand(admin, machine) } else { none }
+    (_, retried, _) = tasks.all(
+      () => hold("select 1 from round_override for update"),
+      () => after(100ms, () => lab.retry(admin, "week-2", "a-1", 0)),
+      () => after(300ms, () => {
+        id = early else reimage_by_hand(admin, machine)
+        expect lab.report(machine, id, "succeeded").status() == 204
+      }),
+    )
+    expect all_pending() == [] and lab.refusal(retried) == (409, ["a-1 is already done."])
+    expect lab.round_rows(admin, "week-2") == ["a-1 Canceled Already done"]
+    expect lab.retry_form(admin, "week-2") == ("", "0")
+  })
+}
+
+test "a retry waits for a success that's being saved, from outside its round" {
+  with_server(() => {
+    admin = signed_in("admin")
+    _ = reimage_by_hand(admin, canceled_in_round(admin))
+    (_, retried) = tasks.all(
+      () => hold("update boot set outcome = 'succeeded'"),
+      () => after(200ms, () => lab.retry(admin, "week-2", "a-1", 0)),
+    )
+    expect all_pending() == [] and lab.refusal(retried) == (409, ["a-1 is already done."])
+  })
+}
+
+// Returns a-1, which week-2 shows as Canceled.
+fn canceled_in_round(technician: TestClient) -> TestClient {
+  machine = enroll(technician, "a-1", "disk")
+  lab.start_round(technician, "week-2", "a-1")
+  expect submit(technician, "/rounds/week-2/cancel").status() == 303
+  machine
+}
+
+// Returns the id of the boot.
+fn reimage_by_hand(technician: TestClient, machine: TestClient) -> Int {
+  expect lab.try_override(technician, "a-1", "installer").status() == 303
+  boot(machine, "disk installer").int_at("id")
 }
 
 test "a round's cancel that's held up spares an override that was set meanwhile" {
