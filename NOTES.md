@@ -21,6 +21,7 @@
 14. Starting, retrying or canceling a round fails no request of a machine that's booting.
 15. Resuming never adds to the history or changes it, whether it's answered or refused.
 16. A machine can only resume its own latest boot.
+17. A retry never sets an override on a machine that's already done, even one that was mended while the retry ran.
 
 ## Other rules
 - Every `POST /boots` is a new boot, even a retry with the same idempotency key. So if the reply that had the override is lost, the machine doesn't get it again. Its page shows the boot that took it, with no report.
@@ -49,7 +50,9 @@
 - A round's machines are fixed when it starts. A machine's state there comes only from its latest override in that round, and the boot that took it.
 - Rounds are kept for ever, and their names are never used again. A name is formed like a machine's, and may be the same as one.
 - A `*` only stands for the end of a name, and `rack4*` includes a machine that's called just `rack4`. A machine that's listed twice in a retry counts once.
-- Canceling doesn't close a round, and doesn't count as a retry. A machine that's Canceled or has No report can be retried too.
+- Canceling doesn't close a round, and doesn't count as a retry. A machine that's Canceled or has No report can be retried too, unless it's already done.
+- A refused retry gives one reason for each machine. One that's already done and also has an override pending is named as done.
+- Whether a boot began after a round started goes by the database's clock.
 - A retry's `retries` has to be a whole number with no sign, or it gets 400. An unknown round gets 404 before that.
 - A round's form can have 128 KiB, as other forms can, which fits 1,000 of the longest names. A longer one gets 413.
 - A page lists 100 machines, 20 boots or 20 rounds, and links to the rest. A round's page has all of its machines, and compares their names byte by byte, so `a-10` comes before `a-2`. Times are in UTC.

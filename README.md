@@ -93,12 +93,14 @@ It sets all of its overrides or none. A mistake gets 400, and a used name or a m
 | Canceled | was canceled, here or on the machine's page |
 | Succeeded | was applied, and that boot reported success |
 
-From there you can cancel the round's pending overrides, or retry some of its machines by name. The form begins with those that are Failed or Device absent.
+A machine in any state but Succeeded may also be marked **Already done**. That goes by its latest boot that applied an override for the round's device, from any round or set by hand. It's done if that boot began after this round started, and reported success. If it's Waiting, it will still be reimaged unless you cancel its override.
+
+From that page you can cancel the round's pending overrides, or retry some of its machines by name. The form begins with those that are Failed or Device absent, and aren't already done.
 
     curl -b cookies -X POST $URL/rounds/week-2/cancel
     curl -b cookies $URL/rounds/week-2/retry -d machines=rack-1 -d retries=0
 
-`retries` is how many retries the round has had, so a resent one gets 409. So does one with a machine that has Succeeded, or has any override pending.
+`retries` is how many retries the round has had, so a resent one gets 409. So does one with a machine that has Succeeded, is already done, or has any override pending. A new round can still reimage a machine that's done.
 
 A machine that boots while its round is being started, retried or canceled waits for that. With 1,000 machines it took about half a second, or two seconds if they all had the largest policy.
 

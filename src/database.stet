@@ -155,5 +155,12 @@ pub Migrations is db.Schema {
         create unique index round_latest on round_override (round_id, machine_id) where is_latest
         """,
     ).ignorable(),
+    db.step(
+      "create_boot_applied",
+      """
+        create index concurrently if not exists boot_applied
+        on boot (machine_id, override_device, id) where is_override_applied
+        """,
+    ),
   ]
 }

@@ -86,6 +86,31 @@ pub fn round_members(edit tx: Tx, _: Technician, round_id: Int) -> List<Member> 
     .sorted_by(member => (Int(member.progress.state()), member.name[..]))
 }
 
+// Returns the ids of those machines that are already done: the latest boot that applied an override
+// for the round's device, whoever set it, began after the round did and reported success.
+pub fn already_done(
+  edit tx: Tx,
+  _: Technician,
+  found: Round,
+  members: [Member],
+  locks_boots: Bool = false,
+) -> Set<Int> {
+  machine_ids = members.map(member => member.machine_id)
+  boot_lock: sql.Fragment<Member> = if locks_boots { "for share" } else { "" }
+
+  // The `between` makes Postgres use the index boot_applied. With `=`, it might walk back through
+  // all of a machine's boots.
+  Set.of(tx.all<Int>("""
+    select wanted.id from unnest({machine_ids}::bigint[]) wanted (id), lateral (
+      select asked_at, outcome from {Boots.rows()}
+      where machine_id = wanted.id and is_override_applied
+        and override_device between {found.device} and {found.device}
+      order by override_device desc, boot.id desc limit 1 {boot_lock}
+    ) latest
+    where asked_at > {found.started_at} and outcome = 'succeeded'
+    """))
+}
+
 // How many of a round's machines have made the same progress.
 pub data Tally is Row { round_id: Int, progress: Progress, machines: Int }
 
@@ -139,8 +164,17 @@ fn refuse_conflicts(edit tx: Tx, draft: Draft, is_name_used: Bool) {
 
 pub fn retry_round(edit tx: Tx, technician: Technician, name: RoundName, form: RetryForm) {
   claim before set_round_overrides(_, _, _, _, names) {
-    any RetryForm.chosen(sent, _, _) returned chosen {
+    any RetryForm.chosen(sent, _, _, _) returned chosen {
       sent == form and names == chosen.map(member => copy member.name)
+    }
+  }
+
+  // The harm that must never happen: a machine that was mended during the retry is reimaged.
+  claim after set_round_overrides(_, _, _, _, names) returned _ {
+    fails or any already_done(_, _, _, checked, locks_boots) returned done {
+      locks_boots
+        and names == checked.map(member => copy member.name)
+        and every member in checked { not done.has(member.machine_id) }
     }
   }
 
@@ -150,9 +184,13 @@ pub fn retry_round(edit tx: Tx, technician: Technician, name: RoundName, form: R
   members = tx.all<Member>("""
     select * from {all_members("for share")} one where round_id = {locked.id}
     """)
-  machines = form.chosen(members, locked.retries).map(member => copy member.name)
+  chosen = form.chosen(members, already_done(edit tx, technician, locked, members), locked.retries)
+  machines = chosen.map(member => copy member.name)
   record_retry(edit tx, locked.id, machines)
   set_round_overrides(edit tx, technician, locked.id, locked.device, machines)
+
+  // Until its plan was locked just now, a machine could still take another override and succeed.
+  round.refuse_done(chosen, already_done(edit tx, technician, locked, chosen, locks_boots: true))
 }
 
 // Counts the retry, and stops following these machines' earlier overrides.

@@ -363,7 +363,7 @@ test "a retry that races a report never reimages a machine that was shown as Suc
         lab.round_rows(admin, "week-2").join(", ")
       },
     )
-    expect (retried, shown) is (303, "a-1 Waiting") | (409, "a-1 Succeeded")
+    expect (retried, shown) is (303, "a-1 Waiting Already done") | (409, "a-1 Succeeded")
     expect has_pending(admin, "a-1") == (retried == 303)
   })
 }
@@ -392,7 +392,7 @@ test "a report that comes while a retry is held up waits for it" {
         lab.round_rows(admin, "week-2")
       }),
     )
-    expect retried == 303 and shown == ["a-1 Waiting"]
+    expect retried == 303 and shown == ["a-1 Waiting Already done"]
   })
 }
 

@@ -104,8 +104,9 @@ fn matches_nothing(item: Str) -> Text {
 pub data RetryForm { machines: Text = "", retries: Text = "" }
 pub RetryForm is http.Form
 
-// Returns the members to retry, in a round that has had `retries` already.
-pub fn RetryForm.chosen(self, members: [Member], retries: Int) -> List<Member> {
+// Returns the members to retry, in a round that has had `retries` already. `done` has the ids of
+// the machines that are already done.
+pub fn RetryForm.chosen(self, members: [Member], done: Set<Int>, retries: Int) -> List<Member> {
   claim if succeeds { @retries.to_u64() is some(sent) and sent == retries }
 
   // The harm that must never happen: a machine that's done, or isn't listed, is reimaged.
@@ -114,6 +115,7 @@ pub fn RetryForm.chosen(self, members: [Member], retries: Int) -> List<Member> {
       members.has(member)
         and selection.items(@machines).has(member.name)
         and member.progress.state() != :succeeded
+        and not done.has(member.machine_id)
         and not member.has_pending
     }
   }
@@ -128,7 +130,7 @@ pub fn RetryForm.chosen(self, members: [Member], retries: Int) -> List<Member> {
   refuse_if_any(400, mistakes)
 
   chosen = members.filter(member => items.has(member.name))
-  var conflicts = chosen.filter_map(obstacle).sorted()
+  var conflicts = chosen.filter_map(member => obstacle(member, done)).sorted()
   if sent is some(count) and count != retries {
     conflicts.push("This form is out of date, or was sent already: “retries” is now {retries}.")
   }
@@ -137,9 +139,19 @@ pub fn RetryForm.chosen(self, members: [Member], retries: Int) -> List<Member> {
   chosen
 }
 
-fn obstacle(member: Member) -> Text? {
+fn obstacle(member: Member, done: Set<Int>) -> Text? {
   if member.progress.state() is :succeeded { return "{member.name} has already succeeded." }
+  if done.has(member.machine_id) { return already_done(member.name) }
   if member.has_pending { already_pending(member.name) } else { none }
 }
+
+pub fn refuse_done(members: [Member], done: Set<Int>) {
+  claim succeeds == every member in members { not done.has(member.machine_id) }
+
+  mended = members.filter(member => done.has(member.machine_id))
+  refuse_if_any(409, mended.map(member => already_done(member.name)).sorted())
+}
+
+fn already_done(machine: Str) -> Text { "{machine} is already done." }
 
 pub fn already_pending(machine: Str) -> Text { "{machine} already has an override pending." }

@@ -87,7 +87,14 @@ fn show_round(technician: Technician, edit tx: Tx, name: RoundName) -> Response 
   found = fleet.find_round(edit tx, technician, name)
   members = fleet.round_members(edit tx, technician, found.id)
   keyless = fleet.keyless(edit tx, technician, members.map(member => member.machine_id))
-  rows = members.map(member => member_row(member, has_key: not keyless.has(member.machine_id)))
+  done = fleet.already_done(edit tx, technician, found, members)
+  rows = members.map(
+    member => member_row(
+      member,
+      has_key: not keyless.has(member.machine_id),
+      is_done: done.has(member.machine_id),
+    )
+  )
   summary = counts(state => members.count(member => member.progress.state() == state))
   layout.show(
     "Round {name}",
@@ -98,18 +105,24 @@ fn show_round(technician: Technician, edit tx: Tx, name: RoundName) -> Response 
         <p><button>Cancel pending overrides</button> <a href="#retry">Retry machines</a></p>
       </form>
       {layout.paged_table(["Machine", "State", "Details"], rows, none, "")}
-      {retry_section(found, members)}
+      {retry_section(found, members, done)}
       """,
   )
 }
 
-fn member_row(member: Member, has_key: Bool) -> Html {
+fn member_row(member: Member, has_key: Bool, is_done: Bool) -> Html {
   state = member.progress.state()
+  mark: Html = if is_done and state != :succeeded {
+    "<b class='done'>Already done</b> "
+  } else {
+    ""
+  }
+
   """
     <tr>
       <td><a href="/machines/{member.name}">{member.name}</a></td>
       <td><span class="{state.name}">{state.label}</span></td>
-      <td>{details(member, has_key)}</td>
+      <td>{mark}{details(member, has_key)}</td>
     </tr>
     """
 }
@@ -123,8 +136,11 @@ fn details(member: Member, has_key: Bool) -> Text {
   }
 }
 
-fn retry_section(found: Round, members: [Member]) -> Html {
-  suggested = members.filter(member => member.progress.state() is :failed | :device_absent)
+fn retry_section(found: Round, members: [Member], done: Set<Int>) -> Html {
+  suggested = members.filter(
+    member => member.progress.state() is :failed | :device_absent
+      and not done.has(member.machine_id)
+  )
   """
     <h2 id="retry">Retry</h2>
     <form method="post" action="/rounds/{found.name}/retry">

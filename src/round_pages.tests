@@ -61,10 +61,10 @@ test "other boots, overrides and rounds don't change a machine's state in a roun
     _ = lab.set_override(admin, "a-1", "installer")
     _ = report(machine, boot(machine, "disk installer").int_at("id"), "succeeded")
     start_round(admin, "second", "a-1")
-    expect round_rows(admin, "first") == ["a-1 Failed no kernel"]
+    expect round_rows(admin, "first") == ["a-1 Failed Already done no kernel"]
 
     _ = report(machine, boot(machine, "disk installer").int_at("id"), "succeeded")
-    expect round_rows(admin, "first") == ["a-1 Failed no kernel"]
+    expect round_rows(admin, "first") == ["a-1 Failed Already done no kernel"]
     expect round_rows(admin, "second") == ["a-1 Succeeded"]
   })
 }

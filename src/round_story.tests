@@ -88,7 +88,7 @@ fn Story.retry_once(self, unreported: Int) {
   expect round_counts(@admin, "week-2")
     == "0 Failed, 0 Device absent, 0 No report, 4 Waiting, 0 Canceled, 1 Succeeded"
   @report(3, unreported, "succeeded")
-  expect @rows().has("a-3 Waiting")
+  expect @rows().has("a-3 Waiting Already done")
 
   @report(2, @take_installer(2), "failed")
   expect retry(@admin, "week-2", "a-2", 0).status() == 409
@@ -100,12 +100,15 @@ fn Story.cancel_and_retry(self) {
   _ = lab.set_override(@admin, "a-3", "installer")
   expect submit(@admin, "/rounds/week-2/cancel").status() == 303
   canceled: List<Text> = [
-    "a-2 Failed", "a-3 Canceled", "a-4 Canceled", "a-5 Canceled", "a-1 Succeeded",
+    "a-2 Failed",
+    "a-3 Canceled Already done",
+    "a-4 Canceled",
+    "a-5 Canceled",
+    "a-1 Succeeded",
   ]
   expect @rows() == canceled and all_pending() == ["a-3 installer", "b-1 usb"]
 
-  expect refusal(retry(@admin, "week-2", "a-3 a-4", 1))
-    == (409, ["a-3 already has an override pending."])
+  expect refusal(retry(@admin, "week-2", "a-3 a-4", 1)) == (409, ["a-3 is already done."])
   @report(3, @take_installer(3), "succeeded")
   expect @rows() == canceled
   expect retry(@admin, "week-2", "a-4", 1).status() == 303

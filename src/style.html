@@ -14,5 +14,6 @@
   small { color: #566070 }
   .warning { padding: .5rem .8rem; border-left: 4px solid #b45309; background: #fef3c7 }
   .succeeded { color: #166534 }
+  .done { padding: .1rem .5rem; border-radius: 4px; color: #166534; background: #dcfce7; white-space: nowrap }
   .failed, .device_absent { color: #b91c1c; font-weight: 600 }
 </style>

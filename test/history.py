@@ -79,11 +79,24 @@ def add_rounds():
         """)
 
 
-def check_rounds(session):
+def overreads(history, tables, sends):
     """Returns a line for each request that read too much. Each may read a few rows for each machine that it shows."""
+    too_many = []
+    for what, shown, send in sends:
+        before = {table: rows_read(table) for table in tables}
+        with serving():
+            send()
+        for table, count in before.items():
+            read = rows_read(table) - count
+            if read > 3 * shown:
+                too_many.append(f"{what} read {read} rows of {table}, with {history}")
+    return too_many
+
+
+def check_rounds(session):
     add_rounds()
-    newest, too_many = f"/rounds/week-{ROUNDS}", []
-    for what, shown, send in [
+    newest = f"/rounds/week-{ROUNDS}"
+    return overreads(f"{ROUNDS} rounds", ["boot", "round", "round_override"], [
         ("the first page", MACHINES, lambda: call("GET", "/", headers=session)),
         ("a machine's page", 20, lambda: call("GET", "/machines/rack-1", headers=session)),
         ("the list of rounds", 20 * MACHINES, lambda: call("GET", "/rounds", headers=session)),
@@ -91,14 +104,43 @@ def check_rounds(session):
         ("a retry", MACHINES, lambda: submit(session, f"{newest}/retry", machines="rack-1", retries=0)),
         ("a cancel", MACHINES, lambda: submit(session, f"{newest}/cancel")),
         ("a start", MACHINES, lambda: submit(session, "/rounds", name="new", device="usb", machines="rack-*")),
-    ]:
-        before = {table: rows_read(table) for table in ["boot", "round", "round_override"]}
-        with serving():
-            send()
-        for table, count in before.items():
-            read = rows_read(table) - count
-            if read > 3 * shown:
-                too_many.append(f"{what} read {read} rows of {table}, with {ROUNDS} rounds")
+    ])
+
+
+def bury_reimages(device, is_applied):
+    """Every machine is reimaged many times. Only rack-1 succeeds, and it then has many boots of another kind."""
+    columns = "machine_id, present, boot_order, override_device, is_override_applied, outcome"
+    sql(f"""
+        truncate boot, pending_override;
+        insert into boot ({columns})
+        select id, '{{}}', '{{}}', 'installer', true, case id when 1 then 'succeeded' else 'failed' end
+        from generate_series(1, {ROUNDS}) n, machine order by n;
+        analyze boot
+        """)
+
+    # Postgres hasn't counted these yet, so it expects any boot to be a reimage.
+    sql(f"""
+        insert into boot ({columns})
+        select 1, '{{}}', '{{}}', {device}, {is_applied}, 'failed' from generate_series(1, 1000)
+        """)
+
+
+def check_already_done(session):
+    def show(path):
+        assert call("GET", path, headers=session).text.count("Already done") == 1
+
+    others, too_many = " ".join(f"rack-{n}" for n in range(2, MACHINES + 1)), []
+    for week, (later, device, is_applied) in enumerate([
+        ("ordinary boots", "null", False),
+        ("overrides for another device", "'usb'", True),
+        ("overrides whose device was absent", "'installer'", False),
+    ], 1):
+        bury_reimages(device, is_applied)
+        path = f"/rounds/week-{week}"
+        too_many += overreads(f"many {later} after a reimage", ["boot"], [
+            ("a round's page", MACHINES, lambda: show(path)),
+            ("a retry", MACHINES, lambda: submit(session, f"{path}/retry", machines=others, retries=0)),
+        ])
     return too_many
 
 
@@ -122,7 +164,7 @@ def main():
             assert read > 0, f"nothing was counted for {what}"
             if read > MOST_READ:
                 too_many.append(f"{what} read {read} rows, with {BOOTS} boots by {busy} machines")
-    too_many += check_rounds(session)
+    too_many += check_rounds(session) + check_already_done(session)
     assert not too_many, "\n".join(too_many)
 
 
