@@ -139,16 +139,24 @@ test "a boot whose override's device was absent is resumed without the override"
   })
 }
 
-test "a resume leaves a pending override for the next boot, whether it's answered or refused" {
+test "a pending override stops a resume until it's canceled, and is left for the next boot" {
   with_server(() => {
     admin = signed_in("admin")
-    machine = enroll(admin, "rack-1", "disk")
+    machine = enroll(admin, "d-1", "disk")
     id = boot(machine, "disk installer").int_at("id")
-    _ = set_override(admin, "rack-1", "installer")
+    cancel = set_override(admin, "d-1", "installer")
+    for present in ["disk installer", "disk installer", "installer"] {
+      expect cannot_resume(lab.resume(machine, present), "pending")
+    }
+
+    expect has_pending(admin, "d-1") and cells(admin.get("/machines/d-1")).size == 1
+    expect lab.submit(admin, cancel).status() == 303
     expect resumes(lab.resume(machine, "disk installer"), id, "disk")
-    expect cannot_resume(lab.resume(machine, "installer"), "devices")
-    expect has_pending(admin, "rack-1")
+
+    lab.start_round(admin, "w4", "d-1")
+    expect cannot_resume(lab.resume(machine, "disk installer"), "pending")
     expect order_of(boot(machine, "disk installer")) == "installer disk"
+    expect cannot_resume(lab.resume(machine, "disk installer"), "applied an override")
   })
 }
 
