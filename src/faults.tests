@@ -137,16 +137,31 @@ test "whatever fails during a report, sending it again saves it" {
 test "whatever fails during a resume, it changes nothing and can be sent again" {
   set_time_limit(5m)
   with_server(() => {
-    admin = signed_in("admin")
-    machine = enroll(admin, "rack-1", "disk")
+    machine = enroll(signed_in("admin"), "rack-1", "disk")
     id = boot(machine, "disk usb").int_at("id")
-    _ = set_override(admin, "rack-1", "usb")
     before = test_db.rows("select * from boot")
     during = simulate(() => lab.resume(machine, "disk usb"))
 
     expect not is_refused(during)
     if during.end is :status(200) { expect lab.resumes(during, id, "disk") }
     expect lab.resumes(lab.resume(machine, "disk usb"), id, "disk")
+    expect test_db.rows("select * from boot") == before
+  })
+}
+
+test "whatever fails, a machine that has an override pending keeps it and isn't told to resume" {
+  set_time_limit(5m)
+  with_server(() => {
+    admin = signed_in("admin")
+    machine = enroll(admin, "rack-1", "disk")
+    _ = boot(machine, "disk usb")
+    _ = set_override(admin, "rack-1", "usb")
+    before = test_db.rows("select * from boot")
+    during = simulate(() => lab.resume(machine, "disk usb"))
+
+    expect during.end is not :status(200..=299)
+    if is_refused(during) { expect lab.cannot_resume(during, "pending") }
+    expect lab.cannot_resume(lab.resume(machine, "disk usb"), "pending")
     expect test_db.rows("select * from boot") == before and all_pending() == ["rack-1 usb"]
   })
 }

@@ -212,6 +212,7 @@ fn Model.resume(self, rack: Rack, names: [Name]) {
   machine = @machines[Int(rack)]
   reply = lab.resume_with(machine.client, names.map(name => name.sent()))
   if @boots.last_where(past => past.rack == rack) is some(latest)
+      and machine.pending is none
       and latest.outcome is none
       and not (latest.override is some(taken) and latest.present.has(taken.device))
       and Device.all.all(device => present.has(device) == latest.present.has(device))

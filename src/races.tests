@@ -206,28 +206,26 @@ test "of two different reports of one boot at once, one is saved whole and the o
   })
 }
 
-test "resumes that race a boot never get its override" {
+test "resumes that race a boot get neither its override nor the order before it" {
   set_time_limit(120s)
   with_server(() => {
     admin = signed_in("admin")
     machine = enroll(admin, "rack-1", "disk")
-    id = boot(machine, "disk usb").int_at("id")
+    _ = boot(machine, "disk usb")
     _ = set_override(admin, "rack-1", "usb")
     (resumed, booted) = race(
       () => tasks.map_index(2, _ => lab.resume(machine, "disk usb")),
       () => boot(machine, "disk usb"),
     )
     expect order_of(booted) == "usb disk"
-    expect resumed.all(
-      reply => lab.resumes(reply, id, "disk") or lab.cannot_resume(reply, "override")
-    )
+    expect resumed.all(reply => lab.cannot_resume(reply, "override"))
     expect test_db.rows("select id from boot").size == 2
   })
 }
 
-test "a resume that races a report or a policy edit ends as if one came first" {
+test "a resume that races a report, a policy edit or a round ends as if one came first" {
   set_time_limit(120s)
-  rival = each("report", "policy")
+  rival = each("report", "policy", "pending")
   with_server(() => {
     admin = signed_in("admin")
     machine = enroll(admin, "rack-1", "disk\nusb")
@@ -236,8 +234,10 @@ test "a resume that races a report or a policy edit ends as if one came first" {
       () => lab.resume(machine, "disk usb"),
       () => if rival == "report" {
         expect lab.report(machine, id, "failed").status() == 204
-      } else {
+      } else if rival == "policy" {
         expect lab.set_policy(admin, "rack-1", "usb\ndisk").status() == 303
+      } else {
+        lab.start_round(admin, "week-2", "rack-1")
       },
     )
     expect lab.resumes(resumed, id, "disk usb") or lab.cannot_resume(resumed, rival)

@@ -13,6 +13,7 @@ PORTS = [int(os.environ["PORT"]), int(os.environ["PORT"]) + 1]
 
 
 def call(method, path, body=None, headers={}, port=PORTS[0], expect=200):
+    """If `expect` is None, the caller has to check the reply."""
     connection = http.client.HTTPConnection("127.0.0.1", port, timeout=90)
     try:
         connection.request(method, path, body, headers)
@@ -20,7 +21,7 @@ def call(method, path, body=None, headers={}, port=PORTS[0], expect=200):
         reply.text = reply.read().decode()
     finally:
         connection.close()
-    assert reply.status == expect, f"{method} {path}: {reply.status} {reply.text[-300:]}"
+    assert expect in (None, reply.status), f"{method} {path}: {reply.status} {reply.text[-300:]}"
     return reply
 
 

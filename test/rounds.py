@@ -63,14 +63,19 @@ def rebooting(machines):
 
 
 def run_while_resuming(session, machines):
-    """A round's overrides wait for each machine's next boot, and the round fails no resume."""
+    """Each stuck machine resumes until the round has set its override, and is then told why it can't."""
     present = ["disk", "installer"]
     stuck = [(machine, boot(machine, present)) for machine in machines[:BOOTING_AT_ONCE]]
     with ThreadPoolExecutor(len(stuck) + 1) as pool:
         def keep_resuming(n):
             machine, answer = stuck[n]
-            while not started.done():
-                assert resume(machine, present, PORTS[n % 2]) == answer
+            while True:
+                had_started = started.done()
+                reply = resume(machine, present, PORTS[n % 2], expect=None)
+                if had_started or reply != answer:
+                    break
+            assert reply == {"error": "cannot_resume", "message": "An override is pending, which only a new boot can take."}, reply
+            assert resume(machine, present, PORTS[1 - n % 2], 409) == reply
 
         started = pool.submit(submit, session, "/rounds", name="stuck", device="installer", machines="big-*")
         list(pool.map(keep_resuming, range(len(stuck))))
