@@ -1,8 +1,7 @@
 # Notes
 
 ## Open questions about the spec
-1. Should a boot that applied an override be resumable? The ticket on resuming makes no exception for one, but sending its order again would hand the override out twice, against rule 1. So it gets 409, even if the policy would give the same order. A loader that restarts during a reimage then gets its ordinary order from `POST /boots`, and a round shows No report for it.
-2. Should a pending override stop a resume? The ticket doesn't list that, so it doesn't. But a machine whose loader keeps resuming won't get the override until it sends `POST /boots`, as at its next power-on.
+None.
 
 ## Rules that must always hold
 1. An override is handed out at exactly one boot request, even if several arrive at once. It's gone afterward, whether that boot succeeds, fails or never reports back.
@@ -22,12 +21,15 @@
 15. Resuming never adds to the history or changes it, whether it's answered or refused.
 16. A machine can only resume its own latest boot.
 17. A retry never sets an override on a machine that's already done, even one that was mended while the retry ran.
+18. A machine that has an override pending is never told to resume.
 
 ## Other rules
 - Every `POST /boots` is a new boot, even a retry with the same idempotency key. So if the reply that had the override is lost, the machine doesn't get it again. Its page shows the boot that took it, with no report.
 - A request uses up the override even if its machine has hung up. So if the database stalls, a machine that times out and asks again gets its ordinary order.
 - An override whose device is absent is used up too. The reply names it as not applied, the order leaves it out, and the machine's page says so.
 - A resume never hands out an override or uses one up, so its reply's `override` is always null. A boot whose override's device was absent can be resumed, since its order came from the policy alone.
+- A boot that applied an override can't be resumed, even if the policy would give the same order. So a loader that restarts during a reimage gets its ordinary order from `POST /boots`, and a round shows No report for it.
+- While an override is pending, a refused resume gives that as its reason, whatever else is in the way.
 - A machine has at most one pending override. Setting a second gets 409, and so does canceling one that's no longer pending.
 - An idempotency key is remembered for as long as the server library allows, about 30 years, and only by the form that sets an override. An empty one counts as none. A repeat gets 503 if the first request is still running after ten seconds.
 - If an override's device is present and none of the policy's is, the order is that device alone.

@@ -66,9 +66,10 @@ A boot loader that has restarted, and forgotten its reply, first tries to resume
     curl $URL/boots/resume -H "Authorization: Bearer $KEY" --json '{"present": ["disk"]}'
     # {"error":"cannot_resume","message":"The devices present aren't those of the latest boot."}
 
-A 200 has the id and the order of the machine's latest boot, and the machine reports on that id as usual. It adds nothing to the history, and works any number of times, however old the boot is. An override that's pending stays so until the next `POST /boots`.
+A 200 has the id and the order of the machine's latest boot, and the machine reports on that id as usual. It adds nothing to the history, and works any number of times, however old the boot is.
 
 On a 409 `cannot_resume`, the loader sends `POST /boots`. That happens if:
+- An override is pending. It stays so for that `POST /boots`. If it's canceled first, the boot can be resumed as before.
 - The machine has never booted, or its latest boot has a report.
 - That boot applied an override, which is only handed out once.
 - The devices present aren't those of that boot. Their order, repeats and ignored names make no difference.

@@ -197,7 +197,7 @@ fn save_boot(edit tx: Tx, boot: NewBoot) {
 }
 
 // Returns the machine's latest boot, or fails with 409 if it can't go on with that. This only
-// reads, so it needs no lock on the plan: the transaction sees the boots and the policy at one
+// reads, so it needs no lock on the plan: the transaction sees the boots and the plan at one
 // moment.
 pub fn resume_boot(edit tx: Tx, machine: OwnMachine, present: [Device]) -> PastBoot {
   // It's the boot that was found for the caller's own machine, and it passed the check.
@@ -211,9 +211,24 @@ pub fn resume_boot(edit tx: Tx, machine: OwnMachine, present: [Device]) -> PastB
     }
   }
 
+  // The harm that must never happen: a stuck machine is kept from the override that would rescue
+  // it.
+  claim if succeeds {
+    any has_pending(_, own) returned false { own.id == machine.id }
+  }
+
+  if has_pending(edit tx, machine) {
+    fail resume.refusal("An override is pending, which only a new boot can take.")
+  }
+
   boot = latest_boot(edit tx, machine) else fail resume.refusal("This machine has never booted.")
   boot.check_resumable(saved_policy(edit tx, machine), present)
   boot
+}
+
+fn has_pending(edit tx: Tx, machine: OwnMachine) -> Bool {
+  tx.one<Int>("select id from {PendingOverrides.rows()} where machine_id = {machine.id}")
+    is not none
 }
 
 fn latest_boot(edit tx: Tx, machine: OwnMachine) -> PastBoot? {
