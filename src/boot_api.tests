@@ -113,6 +113,28 @@ test "half of a surrogate pair, or a very long name, is ignored like any other" 
   })
 }
 
+test "a name that isn't UTF-8 is ignored, but a body that isn't JSON is refused" {
+  with_server(() => {
+    admin = signed_in("admin")
+    machine = enroll(admin, "d-3", "disk")
+    _ = set_override(admin, "d-3", "installer")
+    labeled = lab.latin_1(`{"present": ["disk", "Clé USB", "installer"]}`)
+    expect order_of(machine.call_with_bytes("POST", "/boots", labeled)) == "installer disk"
+    expect lab.cells(admin.get("/machines/d-3"))[0][1]
+      == "disk, installer Ignored: “Cl\u{fffd} USB”"
+
+    only_odd = lab.latin_1(`{"present": ["diské"]}`)
+    booted = machine.call_with_bytes("POST", "/boots", only_odd)
+    expect order_of(booted) == "shell"
+    resumed = machine.call_with_bytes("POST", "/boots/resume", only_odd)
+    expect lab.resumes(resumed, booted.int_at("id"), "shell")
+
+    _ = set_override(admin, "d-3", "installer")
+    expect machine.post("/boots", "\{\"present\": [\"disk\", \"a\tb\"]}").status() == 400
+    expect has_pending(admin, "d-3")
+  })
+}
+
 test "anything but a list of up to 1,000 strings is refused, and leaves the override pending" {
   with_server(() => {
     admin = signed_in("admin")

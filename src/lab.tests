@@ -127,6 +127,9 @@ pub fn resume_with(machine: TestClient, names: List<Text>) -> Reply {
   machine.post("/boots/resume", json.object().put("present", names).finish())
 }
 
+// Has one byte for each character, so "é" is 0xE9, which isn't UTF-8.
+pub fn latin_1(text: Str) -> List<u8> { text.char_list().map(char => u8(Int(char))) }
+
 // `order` has spaces between the devices.
 pub fn resumes(reply: Reply, id: Int, order: Str) -> Bool {
   devices = json.encode(order.words().map(word => "{word}"))
