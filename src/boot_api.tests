@@ -73,32 +73,41 @@ test "oddly named devices are ignored, and the history shows them" {
   })
 }
 
-// Each way to write a string in JSON. An escape may be a NUL, or half of a surrogate pair.
-type Piece = text(Text) | escape(u16) | half_a_pair(u8) | long_run(Char)
+// Each way to write a string in JSON. An escape may be a NUL, or half of a surrogate pair. High
+// bytes are seldom UTF-8.
+type Piece = text(Text) | escape(u16) | half_a_pair(u8) | long_run(Char) | high_bytes(List<u8>)
 type Pieces = List<Piece> where it.size <= 3
 type Names = List<Pieces> where it.size <= 15
 
-fn Piece.in_json(self) -> Text {
+fn Piece.in_json(self) -> List<u8> {
   quoted = match self {
     :text(text) => json.quote(text)
     :escape(unit) => "\"\\u{Int(unit).hex(4)}\""
     :half_a_pair(at) => "\"\\u{(0xd800 + 8 * Int(at)).hex(4)}\""
     :long_run(char) => json.quote("{char}".repeat(10_000))
+    :high_bytes(bytes) => return bytes.map(byte => byte | 0x80)
   }
 
-  quoted[1..quoted.size - 1]
+  copy quoted.bytes[1..quoted.size - 1]
+}
+
+fn json_string(pieces: Pieces) -> List<u8> {
+  concat([`"`, pieces.flat_map(piece => piece.in_json()), `"`])
 }
 
 test "whatever else a machine calls its devices, it gets the same answer" (names: Names) {
   set_time_limit(120s)
-  strings = names.map(pieces => "\"{pieces.map(piece => piece.in_json()).join("")}\"")
-  present = ([`"drive-1"`] + strings + [`"stick-1"`]).join(",")
+  strings = names.flat_map(name => concat([json_string(name), ","]))
+  body = concat([`{"present":["drive-1",`, strings, `"stick-1"]}`])
   with_server(() => {
     admin = signed_in("admin")
     machine = enroll(admin, "rack-1", "drive-2 else drive-1")
     _ = set_override(admin, "rack-1", "stick-1")
-    expect order_of(machine.post("/boots", "\{\"present\":[{present}]}")) == "stick-1 drive-1"
+    expect order_of(machine.call_with_bytes("POST", "/boots", body)) == "stick-1 drive-1"
     expect not has_pending(admin, "rack-1") and lab.boots_with_override() == 1
+
+    id = machine.call_with_bytes("POST", "/boots", body).int_at("id")
+    expect lab.resumes(machine.call_with_bytes("POST", "/boots/resume", body), id, "drive-1")
   })
 }
 
