@@ -10,7 +10,7 @@ None.
 4. A machine is never left with nothing to boot. If no listed device is present, the answer is its declared fallback.
 5. Only a machine's own key can fetch or consume its override, or report on its boots.
 6. Only a signed-in technician can see the pages, edit a policy, set an override or run a round.
-7. An oddly named device never costs a machine its boot order, or changes it.
+7. An oddly named device never costs a machine its boot order, or changes it, so long as the request is JSON once any bytes that aren't UTF-8 are read as `�`. One that still isn't, as with a raw tab inside a name, gets 400 and leaves the override pending.
 8. One technician's idempotency key sets at most one override, even if repeats arrive together.
 9. A save from a page never replaces a policy other than the one that the page showed.
 10. Each new boot has its own id across the lab.
@@ -47,7 +47,7 @@ None.
 - Disabling a technician or an admin ends their sessions. It doesn't end the keys that they made, or cancel their overrides.
 - Machines and accounts are never deleted, and a machine can't be renamed. Its name has up to 64 lower-case letters, digits and `._-`, and begins with a letter or a digit.
 - A policy has at most 100 entries, a boot request 1,000 names, and a report's detail 2,000 characters, none of them NUL. A boot request that's refused, as for anything but a list of strings, leaves the override pending.
-- A boot request or a resume over 4 MiB gets 413. One that isn't JSON gets 400, as when a name has bytes that aren't UTF-8.
+- A boot request or a resume over 4 MiB gets 413.
 - A round's overrides are ordinary ones, and each links to its round wherever it's shown, even after a retry has followed it.
 - A round's machines are fixed when it starts. A machine's state there comes only from its latest override in that round, and the boot that took it.
 - Rounds are kept for ever, and their names are never used again. A name is formed like a machine's, and may be the same as one.

@@ -32,6 +32,8 @@ An admin can disable, enable or set the password of any admin who was added befo
 
 A policy has a device on each line, as in `network`, or `usb else disk` for one with a fallback. The machine also has a declared fallback, for when none of those is present. Device names are your own: up to 64 lower-case letters, digits and `._:-`. Any other name that a machine reports, such as `USB` or `SanDisk Ultra`, is ignored, and its page shows that with the boot.
 
+In a machine's request, bytes that aren't UTF-8 are read as `�`, so a name that has one is ignored too. But the body has to be JSON otherwise. One with a raw tab inside a name, say, gets 400 and leaves any override pending, so a loader has to escape its names.
+
 If a colleague changes a policy while you have its page open, saving gets 409 and a page with both their policy and your text, from which you can save. A script that posts only `entries` and `fallback` to `/machines/NAME/policy` always saves.
 
 A technician would use the pages, but a script can post the same forms:

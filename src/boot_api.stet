@@ -1,7 +1,7 @@
 // The JSON routes that machines call. None of them names a machine: the key says which it is.
 import json { Json }
 import server/db { Tx }
-import server/http { Created }
+import server/http { Body, Created, Later }
 import server/verbs { Verbs }
 import ./access { KeyHolder }
 import ./fleet { Outcome }
@@ -25,6 +25,15 @@ pub fn add_routes(edit router: http.Router<Text>) {
 
 pub fn has_path(path: Str) -> Bool { path == "/boots" or path.starts_with("/boots/") }
 
+// Reads bytes that aren't UTF-8 as U+FFFD, since a machine may pass on a label or a log just as it
+// found it. Any other body goes to the route's own reader, `typed`, which has its own error codes.
+fn read_json<T: Json + http.Input + Owned>(body: Body, typed: Later<T>) -> T {
+  if body.bytes.utf8() is not none { return typed.read() }
+  json.decode_strict<T>(body.bytes.utf8_lossy()) catch e {
+    fail json.Error { ..e, from_request: true }
+  }
+}
+
 // Any JSON string. Reading it as Text would refuse one that has half of a surrogate pair.
 type Name = json.RawJson where json.unquote(it.text()) is not none, "must be a string"
 type Present = List<Name> where it.size <= 1_000, "can have at most 1,000 devices"
@@ -41,15 +50,23 @@ BootReply is Json { writes_null = true }
 // `applied` is false if the device wasn't present, and so isn't at the head of the order.
 data HandedOut { device: Device, applied: Bool }
 
-fn start_boot(caller: KeyHolder, edit tx: Tx, request: BootRequest) -> Created<BootReply> {
+fn start_boot(
+  caller: KeyHolder,
+  edit tx: Tx,
+  body: Body,
+  typed: Later<BootRequest>,
+) -> Created<BootReply> {
   // The reply is the answer to one boot, for the devices that the machine sent.
   claim fleet.start_boot.calls.size <= 1
   claim if succeeds {
     any fleet.start_boot(_, _, presence) returned boot {
-      presence == Presence.of(request.names()) and tells(result.value, boot.0, boot.1)
+      tells(result.value, boot.0, boot.1) and any read_json<BootRequest>(sent, _) returned request {
+        sent.bytes == body.bytes and presence == Presence.of(request.names())
+      }
     }
   }
 
+  request = read_json(body, typed)
   machine = access.own_machine(edit tx, caller)
   (id, answer) = fleet.start_boot(edit tx, machine, Presence.of(request.names()))
   override =
@@ -65,7 +82,7 @@ spec fn tells(reply: BootReply, id: Int, answer: Answer) -> Bool {
   }
 }
 
-fn resume_boot(caller: KeyHolder, edit tx: Tx, request: BootRequest) -> BootReply {
+fn resume_boot(caller: KeyHolder, edit tx: Tx, body: Body, typed: Later<BootRequest>) -> BootReply {
   // Answered or refused, it leaves the history and any pending override alone.
   claim never uses db.Db.write
 
@@ -73,12 +90,15 @@ fn resume_boot(caller: KeyHolder, edit tx: Tx, request: BootRequest) -> BootRepl
   claim if succeeds { result.override is none }
   claim if succeeds {
     any fleet.resume_boot(_, _, present) returned boot {
-      present == Presence.of(request.names()).devices
-        and result.id == boot.id
+      result.id == boot.id
         and result.order == boot.boot_order
+        and any read_json<BootRequest>(sent, _) returned request {
+          sent.bytes == body.bytes and present == Presence.of(request.names()).devices
+        }
     }
   }
 
+  request = read_json(body, typed)
   machine = access.own_machine(edit tx, caller)
   boot = fleet.resume_boot(edit tx, machine, Presence.of(request.names()).devices)
   BootReply { id: boot.id, order: boot.boot_order, override: none }
@@ -88,7 +108,8 @@ type Detail = Text where it.char_count() <= 2_000, "can have at most 2,000 chara
 
 data Report is Json { outcome: Outcome, detail: Detail = "" }
 
-fn report(caller: KeyHolder, edit tx: Tx, id: Int, sent: Report) {
+fn report(caller: KeyHolder, edit tx: Tx, id: Int, body: Body, typed: Later<Report>) {
+  sent = read_json(body, typed)
   machine = access.own_machine(edit tx, caller)
   fleet.report(edit tx, machine, id, sent.outcome, sent.detail)
 }

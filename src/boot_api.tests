@@ -27,6 +27,9 @@ test "a machine is refused in JSON" {
     expect boot(anonymous(), "disk").text_at("error") == "bad_key"
     expect machine.post("/boots", `{"present": ["disk", 7]}`).text_at("field") == "present[1]"
     expect machine.post("/boots", "\{}").text_at("field") == "present"
+    expect machine.post("/boots", `{"present": [], "id": 1}`).text_at("error") == "unknown_name"
+    not_utf8 = lab.latin_1(`{"present": ["Clé", 7]}`)
+    expect machine.call_with_bytes("POST", "/boots", not_utf8).text_at("field") == "present[1]"
     expect boot(machine, "disk ".repeat(1_001)).status() == 400
     expect machine.get("/boots").status() == 405
   })
@@ -139,7 +142,11 @@ test "a name that isn't UTF-8 is ignored, but a body that isn't JSON is refused"
     expect lab.resumes(resumed, booted.int_at("id"), "shell")
 
     _ = set_override(admin, "d-3", "installer")
-    expect machine.post("/boots", "\{\"present\": [\"disk\", \"a\tb\"]}").status() == 400
+    for name in ["a\tb", "é\tb"] {
+      tabbed = lab.latin_1("\{\"present\": [\"disk\", \"{name}\"]}")
+      expect machine.call_with_bytes("POST", "/boots", tabbed).status() == 400
+    }
+
     expect has_pending(admin, "d-3")
   })
 }
