@@ -1,5 +1,5 @@
 import json
-import server/scenarios { anonymous, kill, start, wait }
+import server/scenarios { TestClient, anonymous, kill, start, wait }
 import server/test_db
 import ./lab { boot, enroll, has_pending, order_of, set_override, signed_in, submit, with_server }
 
@@ -232,8 +232,6 @@ test "a boot's first report is final, and comes from its own machine" {
     id = boot(machine, "disk").int_at("id")
     expect lab.report(other, id, "succeeded").status() == 404
     expect lab.report(machine, id, "exploded").status() == 400
-    expect lab.report(machine, id, "failed", "x".repeat(2_001)).status() == 400
-    expect lab.report(machine, id, "failed", "no\0kernel").status() == 400
 
     for _ in 0..2 {
       expect lab.report(machine, id, "failed", "no kernel").status() == 204
@@ -242,5 +240,49 @@ test "a boot's first report is final, and comes from its own machine" {
     expect lab.report(machine, id, "succeeded", "no kernel").text_at("error") == "already_reported"
     expect lab.report(machine, id, "failed", "no disk").text_at("error") == "already_reported"
     expect test_db.rows("select outcome, detail from boot") == [["failed", "no kernel"]]
+  })
+}
+
+test "a failure with a long log reaches its round, and repeats go by what's kept of it" {
+  with_server(() => {
+    admin = signed_in("admin")
+    machine = enroll(admin, "d-1", "disk")
+    lab.start_round(admin, "w4", "d-1")
+    id = boot(machine, "disk installer").int_at("id")
+    kept = "é".repeat(2_000)
+    log = kept + "y".repeat(1_000_000)
+    for detail in [log, log, kept] {
+      expect lab.report(machine, id, "failed", detail).status() == 204
+      expect lab.round_rows(admin, "w4") == ["d-1 Failed {kept}"]
+    }
+
+    expect lab.retry_form(admin, "w4").0 == "d-1"
+    expect lab.report(machine, id, "failed", "é".repeat(1_999)).status() == 409
+  })
+}
+
+// `detail` is JSON.
+fn send_report(machine: TestClient, id: Int, detail: [u8], outcome: Outcome = :failed) -> Int {
+  body = concat(["\{\"outcome\": \"{outcome.name}\", \"detail\": ", detail, " }"])
+  machine.call_with_bytes("PUT", "/boots/{id}/report", body).status()
+}
+
+test "a report's detail may be null or any string, in a body of up to 4 MiB" {
+  with_server(() => {
+    admin = signed_in("admin")
+    machine = enroll(admin, "d-1", "disk")
+    ids = List.filled_by(3, _ => boot(machine, "disk installer").int_at("id"))
+    for detail in ["7", "false", `["log"]`, `{}`] {
+      expect send_report(machine, ids[0], detail) == 400
+    }
+
+    expect send_report(machine, ids[0], "null") == 204
+    expect machine.put("/boots/{ids[0]}/report", `{"outcome": "failed"}`).status() == 204
+    expect send_report(machine, ids[0], `"null"`) == 409
+    expect send_report(machine, ids[1], `"a\u0000b\ud800"`) == 204
+    expect lab.report(machine, ids[2], "failed", "y".repeat(5 << 20)).status() == 413
+    expect send_report(machine, ids[2], lab.latin_1(`"Clé"`)) == 204
+    expect lab.cells(admin.get("/machines/d-1")).map(row => copy row[4])
+      == ["Failed Cl\u{fffd}", "Failed a?b\u{fffd}", "Failed"]
   })
 }
