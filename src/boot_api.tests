@@ -94,7 +94,7 @@ fn Piece.in_json(self) -> List<u8> {
   copy quoted.bytes[1..quoted.size - 1]
 }
 
-fn json_string(pieces: Pieces) -> List<u8> {
+fn json_string(pieces: [Piece]) -> List<u8> {
   concat([`"`, pieces.flat_map(piece => piece.in_json()), `"`])
 }
 
@@ -284,5 +284,39 @@ test "a report's detail may be null or any string, in a body of up to 4 MiB" {
     expect send_report(machine, ids[2], lab.latin_1(`"Clé"`)) == 204
     expect lab.cells(admin.get("/machines/d-1")).map(row => copy row[4])
       == ["Failed Cl\u{fffd}", "Failed a?b\u{fffd}", "Failed"]
+  })
+}
+
+fn Piece.as_read(self) -> Text {
+  match self {
+    :text(text) => text
+    :escape(unit) => "{Char.of(unit) else '\u{fffd}'}"
+    :half_a_pair(_) => "\u{fffd}"
+    :long_run(char) => "{char}".repeat(10_000)
+    :high_bytes(_) => @in_json().utf8_lossy()
+  }
+}
+
+// The pieces begin `room` characters before the cut. A dot after each keeps two halves from
+// joining.
+test "whatever its detail, a report is recorded and can be repeated" (
+  outcome: Outcome,
+  room: u8,
+  pieces: Pieces,
+) {
+  set_time_limit(120s)
+  var detail: List<Piece> = [:text("💥".repeat(2_000 - Int(room)))]
+  for piece in pieces { detail.append([piece, :text(".")]) }
+  whole = detail.map(piece => piece.as_read()).join("").replace("\0", "?")
+  kept = whole.first_chars(2_000)
+  with_server(() => {
+    machine = enroll(signed_in("admin"), "rack-1", "disk")
+    id = boot(machine, "disk").int_at("id")
+    for _ in 0..2 {
+      expect send_report(machine, id, json_string(detail), outcome) == 204
+    }
+
+    expect lab.report(machine, id, outcome.name, kept).status() == 204
+    expect test_db.rows("select outcome, detail from boot") == [[outcome.name, kept]]
   })
 }
