@@ -22,6 +22,7 @@ None.
 16. A machine can only resume its own latest boot.
 17. A retry never sets an override on a machine that's already done, even one that was mended while the retry ran.
 18. A machine that has an override pending is never told to resume.
+19. Within the size limit, no detail string costs a report its outcome.
 
 ## Other rules
 - Every `POST /boots` is a new boot, even a retry with the same idempotency key. So if the reply that had the override is lost, the machine doesn't get it again. Its page shows the boot that took it, with no report.
@@ -40,13 +41,13 @@ None.
 - A boot's history shows the first ten ignored names, and how many more there were. Each is cut to 64 characters, with `?` for a control character and `�` for half of a surrogate pair.
 - Boots are kept for ever, with no limit for a machine.
 - Boots are numbered across the whole lab, so a machine can tell roughly how often the others boot. Two that were given one id by hand, before the database refused that, are both kept.
-- A boot's first report is final. Sending the same one again gets 204, and a different one gets 409. A report may come at any time, even after later boots.
+- A boot's first report is final. Sending the same one again gets 204, and a different one gets 409. It's the same if its outcome and what's kept of its detail are, and an empty detail counts as none. A report may come at any time, even after later boots.
 - A machine has one key, which is shown once. Making one takes the technician's password, and ends the last one. That's also how to revoke a key. A request that's still arriving with the last one is refused too. If the page with the new key is lost, the last may have ended anyway, so make another. Reloading that page and resending its form also makes another, which ends the one that it showed.
 - Every technician can see and change every machine. Only an admin adds, disables or enables technicians, or sets a forgotten password, so an admin could sign in as any of them.
 - An admin can also disable, enable or set the password of any admin who was added before them. Trying that on themselves or a later admin gets 403. Admins who were added before this rule are equals, and earlier than any other. If two servers start at once with new names, either may count as the later.
 - Disabling a technician or an admin ends their sessions. It doesn't end the keys that they made, or cancel their overrides.
 - Machines and accounts are never deleted, and a machine can't be renamed. Its name has up to 64 lower-case letters, digits and `._-`, and begins with a letter or a digit.
-- A policy has at most 100 entries, a boot request 1,000 names, and a report's detail 2,000 characters, none of them NUL. A boot request that's refused, as for anything but a list of strings, leaves the override pending.
+- A policy has at most 100 entries, and a boot request 1,000 names. A boot request that's refused, as for anything but a list of strings, leaves the override pending.
 - A boot request or a resume over 4 MiB gets 413.
 - A round's overrides are ordinary ones, and each links to its round wherever it's shown, even after a retry has followed it.
 - A round's machines are fixed when it starts. A machine's state there comes only from its latest override in that round, and the boot that took it.

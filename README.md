@@ -56,7 +56,9 @@ The machine asks for its order, and reports on that boot by its id:
     curl $URL/boots -H "Authorization: Bearer $KEY" --json '{"present": ["disk", "installer", "network"]}'
     # {"id":2,"order":["disk","network"],"override":null}
 
-`outcome` is `succeeded` or `failed`, and `detail` is optional. `applied` is false if the override's device wasn't present. A machine's errors are JSON, with an `error` code and a `message`.
+`outcome` is `succeeded` or `failed`, and `detail` is any string, such as an installer's log. It may be `null` or left out. Its first 2,000 characters are kept, with `?` for a NUL and `�` for half of a surrogate pair. A report's body may have 4 MiB, and a longer one gets 413.
+
+`applied` is false if the override's device wasn't present. A machine's errors are JSON, with an `error` code and a `message`.
 
 ### Resuming a boot
 

@@ -9,16 +9,13 @@ import ./plan { Answer }
 import ./policy { Device }
 import ./presence { Presence }
 
-// Ignored names can be far longer than a device's.
-const long_names = http.Options { max_body: 4 << 20, cpu: 1s }
+// An ignored name or a report's detail can be far longer than what's kept of it.
+const options = http.Options { caller_kinds: ["device"], max_body: 4 << 20, cpu: 1s }
 
 pub fn add_routes(edit router: http.Router<Text>) {
-  router.with(http.Options { caller_kinds: ["device"] }, group => {
-    group.with(long_names, boots => {
-      boots.change("POST /boots", start_boot)
-      boots.change("POST /boots/resume", resume_boot)
-    })
-
+  router.with(options, group => {
+    group.change("POST /boots", start_boot)
+    group.change("POST /boots/resume", resume_boot)
     group.change("PUT /boots/:id/report", report)
   })
 }
@@ -104,12 +101,22 @@ fn resume_boot(caller: KeyHolder, edit tx: Tx, body: Body, typed: Later<BootRequ
   BootReply { id: boot.id, order: boot.boot_order, override: none }
 }
 
-type Detail = Text where it.char_count() <= 2_000, "can have at most 2,000 characters"
+const max_detail_chars = 2_000
 
-data Report is Json { outcome: Outcome, detail: Detail = "" }
+type Detail = json.RawJson
+  where it.text() == "null" or json.unquote(it.text()) is not none, "must be a string"
+
+data Report is Json { outcome: Outcome, detail: Detail = json.encode_raw("") }
+
+// Postgres can't store a NUL.
+fn Report.kept_detail(self) -> Text {
+  if @detail.text() == "null" { return "" }
+  whole = json.unquote(@detail.text()) else panic("any other Detail is a string")
+  whole.first_chars(max_detail_chars).replace("\0", "?")
+}
 
 fn report(caller: KeyHolder, edit tx: Tx, id: Int, body: Body, typed: Later<Report>) {
   sent = read_json(body, typed)
   machine = access.own_machine(edit tx, caller)
-  fleet.report(edit tx, machine, id, sent.outcome, sent.detail)
+  fleet.report(edit tx, machine, id, sent.outcome, sent.kept_detail())
 }

@@ -163,8 +163,7 @@ test "a boot that races the replacing of its key takes the override only if it's
 // Someone with a stolen key could open a request, and hold back its body until an override is set.
 test "a request that signed in before its key was replaced can't boot or report afterward" {
   // The transaction refuses the first. After a longer wait, the server library refuses it sooner.
-  // It says 401 there only on a route that has raised its limit on the body.
-  (held_for, boot_error, report_status) = each((1s, "key_ended", 401), (10s, "bad_key", 503))
+  (held_for, code) = each((1s, "key_ended"), (10s, "bad_key"))
   with_server(() => {
     admin = signed_in("admin")
     machine = enroll(admin, "rack-1", "disk")
@@ -180,8 +179,8 @@ test "a request that signed in before its key was replaced can't boot or report 
         key
       },
     )
-    expect booted.status() == 401 and booted.text_at("error") == boot_error
-    expect reported.status() == report_status
+    expect booted.status() == 401 and booted.text_at("error") == code
+    expect reported.status() == 401 and reported.text_at("error") == code
     expect order_of(boot(lab.with_key(key), "disk usb")) == "usb disk"
     expect lab.report(lab.with_key(key), id, "succeeded").status() == 204
   })

@@ -1,5 +1,6 @@
 #!/usr/bin/env python3
 """Powers on a whole lab against two copies of the built server, then sends the largest inputs."""
+import json
 import time
 from concurrent.futures import ThreadPoolExecutor
 
@@ -7,6 +8,7 @@ from lab import PORTS, boot, call, enroll, report, resume, serving, sign_in, sub
 
 MACHINES = 300
 REQUESTS_EACH = 4
+MAX_BODY = 4 << 20
 
 
 def power_on_the_lab(session):
@@ -91,6 +93,29 @@ def send_the_longest_names(session):
     assert call("GET", "/machines/odd", headers=session).text.count(" and 989 more") == 3
 
 
+def filled(before, piece, after):
+    """Returns a body of just 4 MiB."""
+    return (before + piece * ((MAX_BODY - len(before + after)) // len(piece)) + after).ljust(MAX_BODY)
+
+
+def send_the_longest_strings(session):
+    machine = enroll(session, "noisy", "disk")
+    for piece, kept in [(b"~", "~"), (b"\xe9", "\ufffd"), (rb"\ud800", "\ufffd"), (rb"\u0000", "?")]:
+        began = time.monotonic()
+        present = filled(b'{"present":["disk","', piece, b'"]}')
+        answer = call("POST", "/boots", present, machine, expect=201).text
+        assert json.loads(answer)["order"] == ["disk"]
+        assert call("POST", "/boots/resume", present, machine).text == answer
+
+        path = f"/boots/{json.loads(answer)['id']}/report"
+        log = filled(b'{"outcome":"failed","detail":"', piece, b'"}')
+        call("PUT", path, log + b" ", machine, expect=413)
+        call("PUT", path, log, machine, expect=204)
+        print(f"a boot, a resume and a report full of {piece} took {time.monotonic() - began:.2f} s")
+        newest = call("GET", "/machines/noisy", headers=session).text.split("<tr>")[2]
+        assert f"<small>{kept * 2000}</small>" in newest
+
+
 def main():
     with serving(PORTS[0]), serving(PORTS[1]):
         session = sign_in()
@@ -99,6 +124,7 @@ def main():
         repeat_a_key(session)
         send_the_largest(session)
         send_the_longest_names(session)
+        send_the_longest_strings(session)
 
 
 main()
