@@ -121,13 +121,14 @@ A machine that boots while its round is being started, retried or canceled waits
 
 **Proved about resuming,** for every boot, policy and list of present devices (src/resume.stet, src/fleet.stet and src/boot_api.stet):
 - A boot counts as resumable exactly when it has no report, applied no override, had the same devices, and has the order that the policy alone gives for them.
-- A resume only answers with the id and the order of a resumable boot, and never names an override. That it does answer whenever the latest boot is resumable is only tested.
+- A resume only answers with the id and the order of a resumable boot, and never names an override. It only answers after looking for a pending override and finding none. That it does answer whenever those allow is only tested.
 - A resume never changes the history, a policy or an override, whether it's answered or refused.
 
-**Proved about rounds,** for every form and every list of machines (src/selection.stet and src/round.stet):
+**Proved about rounds,** for every form and every list of machines (src/selection.stet, src/round.stet and src/fleet_rounds.stet):
 - A round's form only selects machines that its list names or matches with a `*`, and never more than 1,000. That it misses none is only tested.
 - A machine counts as Succeeded exactly when the boot that took its latest override in the round applied it and reported success. The other five states are only tested.
-- A retry's form is only accepted if `retries` is how many retries the round has had. It only selects listed machines of the round that haven't succeeded and have nothing pending.
+- A retry's form is only accepted if `retries` is how many retries the round has had. It only selects listed machines of the round that haven't succeeded, weren't found to be already done and have nothing pending.
+- After setting its overrides, a retry looks again, and fails if any of those machines is found to be done. Finding which are done is only tested.
 
 **Proved for every route,** including any that's added later (src/main.stet lists the functions that may write, and their claims are in src/fleet.stet, src/fleet_rounds.stet, src/boot_api.stet, src/machine_forms.stet and src/machine_keys.stet):
 - A pending override only ends in two ways. A technician cancels it, or its machine boots and the boot is recorded with it.
@@ -140,7 +141,7 @@ A machine that boots while its round is being started, retried or canceled waits
 **Where those proofs stop.** They're about what the server decides from the data that it's given. These jobs are only tested:
 - **Finding the right data:** which machine a key or a name belongs to, its policy and pending override, its own latest boot for a resume, a round's own machines and overrides, and the boot that took each of those.
 - **Locking and saving it.** So it's tested, and not proved, that simultaneous requests can't both get an override, that an override ends in the same commit that records its boot, and that a round's start, retry or cancel is all or nothing.
-- **Reading requests:** a boot request's names, what a technician typed, and splitting a round's list into names and patterns.
+- **Reading requests:** a boot request's names, a report's detail, what a technician typed, and splitting a round's list into names and patterns.
 - **Doing what a form asked:** that a round's overrides go to just the machines that were selected, with the form's device, and that a form which answers 303 made its change or was a repeat.
 - **Doing it only when asked:** that only `POST /boots` starts a boot, and that only the form for the job sets or cancels an override, edits a policy or changes a round.
 - **Writing replies and pages,** including that a page's form names the policy that the page showed. A page that was opened before forms did that saves as a script does.
@@ -156,18 +157,21 @@ The proofs don't cover migrations or other programs, so someone with psql can st
 
 **Only tested,** against Postgres:
 - For generated runs of edits, overrides, resent idempotency keys, cancels, rounds, retries, boots, resumes, reports, new keys and crashes, the replies, the machines' histories and the rounds' pages agree with a plain model.
-- Whatever strings a machine adds to its list, it gets the same answer. Its page shows them cut short and made safe.
+- Whatever strings a machine adds to its list, UTF-8 or not, it gets the same answer. Its page shows them cut short and made safe.
+- Whatever string a report has as its detail, it's recorded and can be repeated.
 - An idempotency key sets one override, even if its repeats race each other, reach two servers, or follow any single fault.
 - For generated edits from two open pages and a script, a page only replaces the policy that it showed. Of two that save at once, one is refused.
 - For generated starts and account changes, an admin manages just the technicians and the earlier admins. Two admins who are added at once aren't equals.
 - Exactly one of several simultaneous requests gets an override, including when 300 machines ask two servers at once.
 - A boot that races a cancel, a new override, a policy edit or a new key ends as if one came first. So do two different reports of one boot. The tests try some of the possible orders, and not all.
-- A resume that races a boot, a report or a policy edit ends as if one came first, and no single fault during one changes the history or a pending override. It works at either of two servers, and while a round starts.
+- A resume that races a boot, a report, a policy edit or a round ends as if one came first. No single fault during one changes the history or a pending override, or gets it past that override. It works at either of two servers.
 - An override stays gone after a failed or unreported boot.
 - No single simulated fault, such as a crash, an outage or a lost message, loses or repeats an override. Each is tried during a boot, and while an override is set or canceled or a key is replaced. A report can be sent again after any of them.
 - A start or a retry sets all of its overrides or none after any single fault, and resending it sets no more. Two rounds that share a machine or a name, two retries, or a round and a boot, a report or an override end as if one came first.
+- A retry spares a machine that's mended while the retry is held up, or whose success is still being saved.
 - Starting, retrying and canceling 1,000 machines while they boot at two servers fails none of their requests.
 - Only a machine's own key reaches its override and its boots, and only technicians reach the pages and forms. No reply tells another machine or a stranger that an override is pending.
 - A page, a boot, a resume or a report reads at most 200 rows of a history of 20,000 boots, whether one machine has them all or many share them.
-- With 1,000 rounds in the history, a page or a round's form reads at most three rows of the boots, the rounds or their overrides for each machine or boot that it covers.
+- With 1,000 rounds in the history, a page or a round's form reads at most three rows of the boots, the rounds or their overrides for each machine or boot that it covers. A retry reads a few more for each machine that it lists.
+- A round's page or a retry reads at most three boots for each machine, even if 1,000 others have followed its last reimage.
 - Reading a typed policy, the reports, the accounts, and what the pages show.

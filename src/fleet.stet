@@ -211,8 +211,7 @@ pub fn resume_boot(edit tx: Tx, machine: OwnMachine, present: [Device]) -> PastB
     }
   }
 
-  // The harm that must never happen: a stuck machine is kept from the override that would rescue
-  // it.
+  // The harm that must never happen: a stuck machine is kept from its rescue.
   claim if succeeds {
     any has_pending(_, own) returned false { own.id == machine.id }
   }
