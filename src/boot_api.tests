@@ -114,6 +114,16 @@ test "whatever else a machine calls its devices, it gets the same answer" (names
   })
 }
 
+test "a device's name can't pass for a pending override on its machine's page" {
+  with_server(() => {
+    admin = signed_in("admin")
+    machine = enroll(admin, "rack-1", "disk")
+    names: List<Text> = ["disk", "Pending override:", `<p class="warning">Pending override:`]
+    expect order_of(lab.boot_with(machine, names)) == "disk"
+    expect not has_pending(admin, "rack-1")
+  })
+}
+
 test "half of a surrogate pair, or a very long name, is ignored like any other" {
   with_server(() => {
     admin = signed_in("admin")

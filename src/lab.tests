@@ -170,7 +170,7 @@ pub fn cancel_path(technician: TestClient, name: Str) -> Text {
 pub fn has_pending(technician: TestClient, name: Str) -> Bool {
   page = technician.get("/machines/{name}")
   expect page.status() == 200
-  page.contains("Pending override:")
+  page.body.contains(`<p class="warning">Pending override:`)
 }
 
 pub fn report(machine: TestClient, boot_id: Int, outcome: Str, detail: Str = "") -> Reply {
