@@ -16,17 +16,21 @@ fn has_override(reply: Reply) -> Bool { reply.end is :status(201) and order_of(r
 // Each request here is valid. A 4xx would tell its sender that nothing was saved, or not to retry.
 fn is_refused(reply: Reply) -> Bool { reply.end is :status(400..=499) }
 
-// A reply can be lost after its boot was saved, so the machine may not see the override at all. The
-// history then shows the boot that took it.
-test "whatever fails, an override goes to exactly one recorded boot and is never seen twice" {
-  set_time_limit(10m)
-
-  // One simulation stops at about 300 faults, so these share out the kinds.
-  (kinds, others): (List<sim.FaultKind>, List<sim.FaultKind>) = each(
+// One simulation stops at about 300 faults, so this shares out the kinds. Returns its `only` and
+// `except`.
+fn share_of_faults() -> (List<sim.FaultKind>, List<sim.FaultKind>) {
+  each(
     ([:lost_request], []),
     ([:lost_reply, :cut_short], []),
     (sim.FaultKind.all, [:lost_request, :lost_reply, :cut_short]),
   )
+}
+
+// A reply can be lost after its boot was saved, so the machine may not see the override at all. The
+// history then shows the boot that took it.
+test "whatever fails, an override goes to exactly one recorded boot and is never seen twice" {
+  set_time_limit(10m)
+  (kinds, others) = share_of_faults()
   with_server(() => {
     admin = signed_in("admin")
     machine = enroll(admin, "rack-1", "disk")
@@ -169,6 +173,7 @@ test "whatever fails, a machine that has an override pending keeps it and isn't 
 test "whatever fails while a round is started or retried, it sets all or none, and only once" {
   set_time_limit(15m)
   is_retry = each(false, true)
+  (kinds, others) = share_of_faults()
   with_server(() => {
     admin = signed_in("admin")
     machines = ["a-1", "a-2"].map(name => enroll(admin, name, "disk"))
@@ -177,7 +182,7 @@ test "whatever fails while a round is started or retried, it sets all or none, a
       _ = submit(admin, "/rounds/week-2/cancel")
     }
 
-    during = simulate(() => start_or_retry(admin, is_retry))
+    during = simulate(only: kinds, except: others, () => start_or_retry(admin, is_retry))
 
     expect not is_refused(during)
     is_saved = not all_pending().is_empty()
