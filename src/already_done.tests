@@ -1,43 +1,21 @@
 // Machines that were mended after their round started. races.tests has those that are mended during
 // a retry.
-import server/scenarios { TestClient }
+import server/scenarios
 import ./lab {
-  all_pending, boot, enroll, order_of, refusal, report, retry, retry_form, round_counts, round_rows,
+  all_pending, boot, enroll, refusal, report, retry, retry_form, round_counts, round_rows,
   set_override, signed_in, start_round, submit, with_server,
 }
+import ./story { Story }
 
 with scenarios
 
-// The machines are d-1 to d-3.
-data Story { admin: TestClient, machines: List<TestClient> }
-
-fn Story.new() -> Story {
-  admin = signed_in("admin")
-  machines = ["d-1", "d-2", "d-3"].map(name => enroll(admin, name, "disk"))
-  Story { admin, machines }
-}
-
-fn Story.boot_and_report(self, n: Int, present: Str, order: Str, outcome: Str) {
-  reply = boot(@machines[n - 1], present)
-  expect order_of(reply) == order
-  expect report(@machines[n - 1], reply.int_at("id"), outcome).status() == 204
-}
-
-fn Story.reimage(self, n: Int, outcome: Str) {
-  @boot_and_report(n, "disk installer", "installer disk", outcome)
-}
-
-fn Story.rows(self, round: Str) -> List<Text> {
-  round_rows(@admin, round).map(row => "{row.cut_text(" Handed out ").0}")
-}
-
 fn Story.mend_in_another_round(self) {
   start_round(@admin, "w1", "d-*")
-  for n in [1, 2] { @reimage(n, "failed") }
-  _ = boot(@machines[2], "disk installer")
+  for name in ["d-1", "d-2"] { @reimage(name, "failed") }
+  _ = @take_installer("d-3")
   start_round(@admin, "w2", "d-1")
-  @reimage(1, "succeeded")
-  @boot_and_report(2, "disk installer", "disk", "succeeded")
+  @reimage("d-1", "succeeded")
+  @boot_and_succeed("d-2", "disk installer", "disk")
 
   expect @rows("w1") == ["d-1 Failed Already done", "d-2 Failed", "d-3 No report"]
   expect round_counts(@admin, "w1")
@@ -49,27 +27,27 @@ fn Story.mend_in_another_round(self) {
 
 fn Story.mend_by_hand(self) {
   _ = set_override(@admin, "d-2", "usb")
-  @boot_and_report(2, "disk usb", "usb disk", "succeeded")
+  @boot_and_succeed("d-2", "disk usb", "usb disk")
   expect @rows("w1")[1] == "d-2 Failed"
   _ = set_override(@admin, "d-2", "installer")
-  @boot_and_report(2, "disk", "disk", "succeeded")
+  @boot_and_succeed("d-2", "disk", "disk")
   expect @rows("w1")[1] == "d-2 Failed"
 
   _ = set_override(@admin, "d-2", "installer")
-  @reimage(2, "succeeded")
+  @reimage("d-2", "succeeded")
   expect @rows("w1")[1] == "d-2 Failed Already done" and retry_form(@admin, "w1").0 == ""
 }
 
 fn Story.break_again(self) {
   start_round(@admin, "w3", "d-2")
   expect @rows("w3") == ["d-2 Waiting"]
-  @reimage(2, "failed")
+  @reimage("d-2", "failed")
   expect @rows("w1")[1] == "d-2 Failed" and retry_form(@admin, "w1").0 == "d-2"
 }
 
 test "an old round marks a machine that has since been mended, and won't retry it" {
   with_server(() => {
-    story = Story()
+    story = Story(["d-1", "d-2", "d-3"])
     story.mend_in_another_round()
     story.mend_by_hand()
     story.break_again()

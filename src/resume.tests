@@ -4,22 +4,14 @@ import ./lab {
   boot, cannot_resume, cells, enroll, has_pending, order_of, report, resume_with, resumes,
   set_override, signed_in, with_server,
 }
+import ./story { Story }
 
 with scenarios
 
 const first_policy: Str = "usb else disk\nnetwork"
 
-// `machine` is c-1, and `other` is c-2.
-data Story { admin: TestClient, machine: TestClient, other: TestClient }
-
-fn Story.resume(self, present: Str) -> scenarios.Reply { lab.resume(@machine, present) }
-
-// Returns the boot's id.
-fn Story.boot(self, present: Str, order: Str) -> Int {
-  reply = boot(@machine, present)
-  expect order_of(reply) == order
-  reply.int_at("id")
-}
+// The story is about c-1. The other machine, c-2, never boots.
+fn Story.resume(self, present: Str) -> scenarios.Reply { lab.resume(@machines["c-1"], present) }
 
 fn Story.set_policy(self, entries: Str, fallback: Str = "shell") {
   expect lab.set_policy(@admin, "c-1", entries, fallback).status() == 303
@@ -29,9 +21,9 @@ fn Story.resume_first_boot(self) -> Int {
   expect cannot_resume(@resume("disk network"), "never booted")
   expect @admin.get("/machines/c-1").contains("No boots yet.")
 
-  a = @boot("disk network", "disk network")
+  a = @boot("c-1", "disk network", "disk network")
   expect resumes(@resume("disk network"), a, "disk network")
-  reordered = resume_with(@machine, ["network", "disk", "disk", "SanDisk Ultra"])
+  reordered = resume_with(@machines["c-1"], ["network", "disk", "disk", "SanDisk Ultra"])
   expect resumes(reordered, a, "disk network")
   kill()
   start([])
@@ -57,9 +49,9 @@ fn Story.edit_policy(self, a: Int) {
 }
 
 fn Story.report_and_fall_back(self, a: Int) {
-  expect report(@machine, a, "succeeded").status() == 204
+  @report("c-1", a, "succeeded")
   expect cannot_resume(@resume("disk network"), "report")
-  b = @boot("", "shell")
+  b = @boot("c-1", "", "shell")
   expect resumes(@resume(""), b, "shell")
   @set_policy(first_policy, "rescue")
   expect cannot_resume(@resume(""), "policy")
@@ -67,7 +59,7 @@ fn Story.report_and_fall_back(self, a: Int) {
 }
 
 fn Story.boot_again(self) -> Int {
-  c = @boot("disk", "disk")
+  c = @boot("c-1", "disk", "disk")
   expect cannot_resume(@resume(""), "devices")
   expect resumes(@resume("disk"), c, "disk")
   expect cells(@admin.get("/machines/c-1")).size == 3
@@ -75,9 +67,9 @@ fn Story.boot_again(self) -> Int {
 }
 
 fn Story.refuse_others(self, c: Int) {
-  expect cannot_resume(lab.resume(@other, "disk"), "never booted")
+  expect cannot_resume(lab.resume(@machines["c-2"], "disk"), "never booted")
   expect lab.resume(anonymous(), "disk").status() == 401
-  expect @machine.post("/boots/resume", `{"present": ["disk", 7]}`).status() == 400
+  expect @machines["c-1"].post("/boots/resume", `{"present": ["disk", 7]}`).status() == 400
   rekeyed = lab.with_key(lab.new_key(@admin, "c-1"))
   expect @resume("disk").status() == 401
   expect resumes(lab.resume(rekeyed, "disk"), c, "disk")
@@ -85,9 +77,7 @@ fn Story.refuse_others(self, c: Int) {
 
 test "a loader resumes its latest boot until the devices, the order or a report end that" {
   with_server(() => {
-    admin = signed_in("admin")
-    (machine, other) = (enroll(admin, "c-1", first_policy), enroll(admin, "c-2", first_policy))
-    story = Story { admin, machine, other }
+    story = Story(["c-1", "c-2"], first_policy)
     a = story.resume_first_boot()
     story.change_devices(a)
     story.edit_policy(a)

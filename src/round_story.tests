@@ -1,30 +1,12 @@
 // One round from its start to its last retry, on one server. races.tests has two that start at
 // once, and test/rounds.py has one of 1,000 machines.
-import server/scenarios { TestClient, kill, start }
+import server/scenarios { kill, start }
 import ./lab {
-  all_pending, boot, enroll, order_of, refusal, report, retry, round_counts, round_rows, signed_in,
-  submit, try_round, with_server,
+  all_pending, boot, order_of, refusal, retry, round_counts, submit, try_round, with_server,
 }
+import ./story { Story }
 
 with scenarios
-
-// The first four are a-1 to a-4.
-data Story { admin: TestClient, machines: List<TestClient> }
-
-// Returns the boot's id.
-fn Story.take_installer(self, n: Int) -> Int {
-  reply = boot(@machines[n - 1], "disk installer")
-  expect order_of(reply) == "installer disk"
-  reply.int_at("id")
-}
-
-fn Story.report(self, n: Int, boot_id: Int, outcome: Str, detail: Str = "") {
-  expect report(@machines[n - 1], boot_id, outcome, detail).status() == 204
-}
-
-fn Story.rows(self) -> List<Text> {
-  round_rows(@admin, "week-2").map(row => "{row.cut_text(" Handed out ").0}")
-}
 
 fn Story.refuse_starts(self) {
   _ = lab.set_override(@admin, "b-1", "usb")
@@ -43,7 +25,7 @@ fn Story.preview_and_start(self) {
 
   lab.start_round(@admin, "week-2", "a-* a-1")
   expect round_counts(@admin, "week-2").contains(" 5 Waiting")
-  expect @rows()
+  expect @rows("week-2")
     == ["a-1 Waiting", "a-2 Waiting", "a-3 Waiting", "a-4 Waiting", "a-5 Waiting It has no key"]
   expect lab.linked_rounds(@admin.get("/machines/a-1")) == ["week-2"]
   expect lab.try_override(@admin, "a-1", "usb").status() == 409
@@ -51,17 +33,15 @@ fn Story.preview_and_start(self) {
 
 // Returns the boot of a-3, which has no report.
 fn Story.power_on(self) -> Int {
-  ids = [1, 2, 3].map(n => @take_installer(n))
-  @report(1, ids[0], "succeeded")
-  @report(2, ids[1], "failed", "no kernel")
-  absent = boot(@machines[3], "disk")
+  ids = ["a-1", "a-2", "a-3"].map(name => @take_installer(name))
+  @report("a-1", ids[0], "succeeded")
+  @report("a-2", ids[1], "failed", "no kernel")
+  absent = boot(@machines["a-4"], "disk")
   expect order_of(absent) == "disk" and absent.json_at("override.applied") == "false"
-  @report(4, absent.int_at("id"), "succeeded")
-  ordinary = boot(@machines[1], "disk installer")
-  expect order_of(ordinary) == "disk"
-  @report(2, ordinary.int_at("id"), "succeeded")
+  @report("a-4", absent.int_at("id"), "succeeded")
+  @boot_and_succeed("a-2", "disk installer", "disk")
 
-  expect @rows() == [
+  expect @rows("week-2") == [
     "a-2 Failed no kernel",
     "a-4 Device absent",
     "a-3 No report",
@@ -87,12 +67,12 @@ fn Story.retry_once(self, unreported: Int) {
   expect retry(@admin, "week-2", "a-2 a-3 a-4", 0).status() == 303
   expect round_counts(@admin, "week-2")
     == "0 Failed, 0 Device absent, 0 No report, 4 Waiting, 0 Canceled, 1 Succeeded"
-  @report(3, unreported, "succeeded")
-  expect @rows().has("a-3 Waiting Already done")
+  @report("a-3", unreported, "succeeded")
+  expect @rows("week-2").has("a-3 Waiting Already done")
 
-  @report(2, @take_installer(2), "failed")
+  @reimage("a-2", "failed")
   expect retry(@admin, "week-2", "a-2", 0).status() == 409
-  expect @rows()[0] == "a-2 Failed"
+  expect @rows("week-2")[0] == "a-2 Failed"
 }
 
 fn Story.cancel_and_retry(self) {
@@ -106,21 +86,19 @@ fn Story.cancel_and_retry(self) {
     "a-5 Canceled",
     "a-1 Succeeded",
   ]
-  expect @rows() == canceled and all_pending() == ["a-3 installer", "b-1 usb"]
+  expect @rows("week-2") == canceled and all_pending() == ["a-3 installer", "b-1 usb"]
 
   expect refusal(retry(@admin, "week-2", "a-3 a-4", 1)) == (409, ["a-3 is already done."])
-  @report(3, @take_installer(3), "succeeded")
-  expect @rows() == canceled
+  @reimage("a-3", "succeeded")
+  expect @rows("week-2") == canceled
   expect retry(@admin, "week-2", "a-4", 1).status() == 303
-  expect @rows().has("a-4 Waiting")
+  expect @rows("week-2").has("a-4 Waiting")
 }
 
 test "a round is started, followed, retried and canceled" {
   with_server(() => {
-    admin = signed_in("admin")
-    machines = ["a-1", "a-2", "a-3", "a-4", "b-1"].map(name => enroll(admin, name, "disk"))
-    lab.add_machine(admin, "a-5", "disk")
-    story = Story { admin, machines }
+    story = Story(["a-1", "a-2", "a-3", "a-4", "b-1"])
+    lab.add_machine(story.admin, "a-5", "disk")
     story.refuse_starts()
     story.preview_and_start()
     unreported = story.power_on()
