@@ -15,7 +15,7 @@ import ./plan { Answer, Override, Plan }
 import ./policy { Device, Policy }
 import ./presence { Presence }
 import ./resume { PastBoot }
-import ./round { Draft, Progress, RetryForm, RoundName }
+import ./round { Draft, Member, Progress, RetryForm, RoundName }
 
 type Machines {}
 Machines is tables.Shared { name = "machine" }

@@ -50,21 +50,20 @@ fn override_rounds() -> sql.Rows<OverrideRound> {
   "select override_id, name from {RoundOverrides.rows()} join {Rounds.rows()} on round.id = round_id"
 }
 
-// One of a round's machines.
-pub data Member is Row {
-  round_id: Int,
-  machine_id: Int,
-  name: Text,
-  override_id: Int,
-  progress: Progress,
-  handed_out_at: Moment?,
-  detail: Text?,
-  has_pending: Bool,  // from this round or not
+// Whether a statement locks the boots that it reads. With `for_share`, it waits for a report of
+// one that's being saved, and any later report waits until the transaction ends.
+type BootLock = unlocked | for_share
+
+fn BootLock.clause(self) -> sql.Fragment<BootLock> {
+  match self {
+    :unlocked => ""
+    :for_share => "for share"
+  }
 }
 
 // The `limit` makes Postgres look up each boot by its override. It might answer a plain join by
 // reading the whole history.
-fn all_members(boot_lock: sql.Fragment<Member> = "") -> sql.Rows<Member> {
+fn all_members(lock: BootLock = :unlocked) -> sql.Rows<Member> {
   """
     select round_id, own.machine_id, machine.name, own.override_id,
       pending_override.id is not distinct from own.override_id as is_pending,
@@ -74,29 +73,49 @@ fn all_members(boot_lock: sql.Fragment<Member> = "") -> sql.Rows<Member> {
     join {Machines.rows()} on machine.id = own.machine_id
     left join {PendingOverrides.rows()} on pending_override.machine_id = own.machine_id
     left join lateral (
-      select * from {Boots.rows()} where boot.override_id = own.override_id limit 1 {boot_lock}
+      select * from {Boots.rows()} where boot.override_id = own.override_id limit 1 {lock.clause()}
     ) taken on true
     where own.is_latest
     """
 }
 
 // By state, and then by name.
-pub fn round_members(edit tx: Tx, _: Technician, round_id: Int) -> List<Member> {
-  tx.all<Member>("select * from {all_members()} one where round_id = {round_id}")
+pub fn round_members(edit tx: Tx, _: Technician, found: Round) -> List<Member> {
+  read_members(edit tx, found, :unlocked)
     .sorted_by(member => (Int(member.progress.state()), member.name[..]))
 }
 
-// Returns the ids of those machines that are already done: the latest boot that applied an override
-// for the round's device, whoever set it, began after the round did and reported success.
-pub fn already_done(
+// `lock` is only for the boots that took the round's own overrides.
+fn read_members(edit tx: Tx, found: Round, lock: BootLock) -> List<Member> {
+  members = tx.all<Member>("select * from {all_members(lock)} one where round_id = {found.id}")
+  with_done(edit tx, found, members, :unlocked)
+}
+
+// Returns the members, with `is_done` as it is now.
+fn with_done(
   edit tx: Tx,
-  _: Technician,
   found: Round,
-  members: [Member],
-  locks_boots: Bool = false,
-) -> Set<Int> {
+  take members: List<Member>,
+  lock: BootLock,
+) -> List<Member> {
+  claim if succeeds {
+    any find_done(_, _, asked, used) returned done {
+      asked == old members
+        and used == lock
+        and result.size == asked.size
+        and every at in 0..asked.size { result[at].is_done == done.has(asked[at].machine_id) }
+    }
+  }
+
+  done = find_done(edit tx, found, members, lock)
+  for edit member in members { member.is_done = done.has(member.machine_id) }
+  members
+}
+
+// Returns the ids of those machines whose latest boot that applied an override for the round's
+// device, whoever set it, began after the round did and reported success.
+fn find_done(edit tx: Tx, found: Round, members: [Member], lock: BootLock) -> Set<Int> {
   machine_ids = members.map(member => member.machine_id)
-  boot_lock: sql.Fragment<Member> = if locks_boots { "for share" } else { "" }
 
   // The `between` makes Postgres use the index boot_applied. With `=`, it might walk back through
   // all of a machine's boots.
@@ -105,7 +124,7 @@ pub fn already_done(
       select asked_at, outcome from {Boots.rows()}
       where machine_id = wanted.id and is_override_applied
         and override_device between {found.device} and {found.device}
-      order by override_device desc, boot.id desc limit 1 {boot_lock}
+      order by override_device desc, boot.id desc limit 1 {lock.clause()}
     ) latest
     where asked_at > {found.started_at} and outcome = 'succeeded'
     """))
@@ -164,15 +183,15 @@ fn refuse_conflicts(edit tx: Tx, draft: Draft, is_name_used: Bool) {
 
 pub fn retry_round(edit tx: Tx, technician: Technician, name: RoundName, form: RetryForm) {
   claim before set_round_overrides(_, _, _, _, names) {
-    any RetryForm.chosen(sent, _, _, _) returned chosen {
+    any RetryForm.chosen(sent, _, _) returned chosen {
       sent == form and names == chosen.map(member => copy member.name)
     }
   }
 
   // The harm that must never happen: a machine that was mended during the retry is reimaged.
   claim after set_round_overrides(_, _, _, _, names) returned _ {
-    fails or any already_done(_, _, _, checked, locks_boots) returned done {
-      locks_boots
+    fails or any find_done(_, _, checked, lock) returned done {
+      lock is :for_share
         and names == checked.map(member => copy member.name)
         and every member in checked { not done.has(member.machine_id) }
     }
@@ -180,17 +199,16 @@ pub fn retry_round(edit tx: Tx, technician: Technician, name: RoundName, form: R
 
   locked = lock_round(edit tx, technician, name)
 
-  // A report waits for this lock, so no machine succeeds between the check and the commit.
-  members = tx.all<Member>("""
-    select * from {all_members("for share")} one where round_id = {locked.id}
-    """)
-  chosen = form.chosen(members, already_done(edit tx, technician, locked, members), locked.retries)
+  // The first look finds all that's in the way, so that a refusal can name it. Its lock guards
+  // against a late success in this round: that report waits until the retry has ended.
+  chosen = form.chosen(read_members(edit tx, locked, :for_share), locked.retries)
   machines = chosen.map(member => copy member.name)
   record_retry(edit tx, locked.id, machines)
   set_round_overrides(edit tx, technician, locked.id, locked.device, machines)
 
-  // Until its plan was locked just now, a machine could still take another override and succeed.
-  round.refuse_done(chosen, already_done(edit tx, technician, locked, chosen, locks_boots: true))
+  // The second look guards against a success from outside this round, whose boot the first didn't
+  // lock and may not have seen. The plans are locked by now, so no further boot can begin.
+  round.refuse_done(with_done(edit tx, locked, chosen, :for_share))
 }
 
 // Counts the retry, and stops following these machines' earlier overrides.

@@ -1,7 +1,7 @@
 // The rules of a round, which sets one override on many machines.
 import sql { Row }
 import server/http
-import ./fleet { MachineName, Member, Outcome }
+import ./fleet { MachineName, Outcome }
 import ./policy { Device }
 import ./selection { Selection }
 
@@ -35,6 +35,37 @@ pub fn Progress.state(self) -> State {
     // An override only ends at a boot or by a cancel.
     (none, _) => if @is_pending { :waiting } else { :canceled }
   }
+}
+
+// One of a round's machines.
+pub data Member {
+  round_id: Int,
+  machine_id: Int,
+  name: Text,
+  override_id: Int,
+  progress: Progress,
+  handed_out_at: Moment?,
+  detail: Text?,
+  has_pending: Bool,      // from this round or not
+  is_done: Bool = false,  // reimaged since the round started, by this round or not
+}
+
+// A statement of its own finds `is_done`, since a retry has to ask that twice.
+pub Member is Row { skip is_done }
+
+// Whether the round's page says "Already done", which would add nothing to Succeeded.
+pub fn Member.is_marked_done(self) -> Bool { @is_done and @progress.state() != :succeeded }
+
+// Whether the retry form begins with this machine in it.
+pub fn Member.is_suggested(self) -> Bool {
+  @progress.state() is :failed | :device_absent and not @is_done
+}
+
+// Why this machine can't be retried, if it can't.
+fn Member.obstacle(self) -> Text? {
+  if @progress.state() is :succeeded { return "{@name} has already succeeded." }
+  if @is_done { return already_done(@name) }
+  if @has_pending { already_pending(@name) } else { none }
 }
 
 // Why a form changed nothing. There's a sentence for each field, item or machine that's in the way.
@@ -104,9 +135,8 @@ fn matches_nothing(item: Str) -> Text {
 pub data RetryForm { machines: Text = "", retries: Text = "" }
 pub RetryForm is http.Form
 
-// Returns the members to retry, in a round that has had `retries` already. `done` has the ids of
-// the machines that are already done.
-pub fn RetryForm.chosen(self, members: [Member], done: Set<Int>, retries: Int) -> List<Member> {
+// Returns the members to retry, in a round that has had `retries` already.
+pub fn RetryForm.chosen(self, members: [Member], retries: Int) -> List<Member> {
   claim if succeeds { @retries.to_u64() is some(sent) and sent == retries }
 
   // The harm that must never happen: a machine that's done, or isn't listed, is reimaged.
@@ -115,7 +145,7 @@ pub fn RetryForm.chosen(self, members: [Member], done: Set<Int>, retries: Int) -
       members.has(member)
         and selection.items(@machines).has(member.name)
         and member.progress.state() != :succeeded
-        and not done.has(member.machine_id)
+        and not member.is_done
         and not member.has_pending
     }
   }
@@ -130,7 +160,7 @@ pub fn RetryForm.chosen(self, members: [Member], done: Set<Int>, retries: Int) -
   refuse_if_any(400, mistakes)
 
   chosen = members.filter(member => items.has(member.name))
-  var conflicts = chosen.filter_map(member => obstacle(member, done)).sorted()
+  var conflicts = chosen.filter_map(member => member.obstacle()).sorted()
   if sent is some(count) and count != retries {
     conflicts.push("This form is out of date, or was sent already: “retries” is now {retries}.")
   }
@@ -139,16 +169,10 @@ pub fn RetryForm.chosen(self, members: [Member], done: Set<Int>, retries: Int) -
   chosen
 }
 
-fn obstacle(member: Member, done: Set<Int>) -> Text? {
-  if member.progress.state() is :succeeded { return "{member.name} has already succeeded." }
-  if done.has(member.machine_id) { return already_done(member.name) }
-  if member.has_pending { already_pending(member.name) } else { none }
-}
+pub fn refuse_done(members: [Member]) {
+  claim succeeds == every member in members { not member.is_done }
 
-pub fn refuse_done(members: [Member], done: Set<Int>) {
-  claim succeeds == every member in members { not done.has(member.machine_id) }
-
-  mended = members.filter(member => done.has(member.machine_id))
+  mended = members.filter(member => member.is_done)
   refuse_if_any(409, mended.map(member => already_done(member.name)).sorted())
 }
 

@@ -5,9 +5,9 @@ import server/http { Response }
 import server/owned { Wanted }
 import server/verbs { Verbs }
 import ./access { Technician }
-import ./fleet { Member, Round, Tally }
+import ./fleet { Round, Tally }
 import ./layout
-import ./round { Draft, Refusal, RoundName, StartForm, State }
+import ./round { Draft, Member, Refusal, RoundName, StartForm, State }
 
 pub fn add_routes(edit router: http.Router<Text>) {
   router.query("GET /rounds", show_rounds)
@@ -85,16 +85,9 @@ fn start_form(form: StartForm) -> Html {
 
 fn show_round(technician: Technician, edit tx: Tx, name: RoundName) -> Response {
   found = fleet.find_round(edit tx, technician, name)
-  members = fleet.round_members(edit tx, technician, found.id)
+  members = fleet.round_members(edit tx, technician, found)
   keyless = fleet.keyless(edit tx, technician, members.map(member => member.machine_id))
-  done = fleet.already_done(edit tx, technician, found, members)
-  rows = members.map(
-    member => member_row(
-      member,
-      has_key: not keyless.has(member.machine_id),
-      is_done: done.has(member.machine_id),
-    )
-  )
+  rows = members.map(member => member_row(member, has_key: not keyless.has(member.machine_id)))
   summary = counts(state => members.count(member => member.progress.state() == state))
   layout.show(
     "Round {name}",
@@ -105,19 +98,14 @@ fn show_round(technician: Technician, edit tx: Tx, name: RoundName) -> Response 
         <p><button>Cancel pending overrides</button> <a href="#retry">Retry machines</a></p>
       </form>
       {layout.paged_table(["Machine", "State", "Details"], rows, none, "")}
-      {retry_section(found, members, done)}
+      {retry_section(found, members)}
       """,
   )
 }
 
-fn member_row(member: Member, has_key: Bool, is_done: Bool) -> Html {
+fn member_row(member: Member, has_key: Bool) -> Html {
   state = member.progress.state()
-  mark: Html = if is_done and state != :succeeded {
-    "<b class='done'>Already done</b> "
-  } else {
-    ""
-  }
-
+  mark: Html = if member.is_marked_done() { "<b class='done'>Already done</b> " } else { "" }
   """
     <tr>
       <td><a href="/machines/{member.name}">{member.name}</a></td>
@@ -136,11 +124,8 @@ fn details(member: Member, has_key: Bool) -> Text {
   }
 }
 
-fn retry_section(found: Round, members: [Member], done: Set<Int>) -> Html {
-  suggested = members.filter(
-    member => member.progress.state() is :failed | :device_absent
-      and not done.has(member.machine_id)
-  )
+fn retry_section(found: Round, members: [Member]) -> Html {
+  suggested = members.filter(member => member.is_suggested())
   """
     <h2 id="retry">Retry</h2>
     <form method="post" action="/rounds/{found.name}/retry">
