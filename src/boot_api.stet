@@ -4,7 +4,8 @@ import server/db { Tx }
 import server/http { Body, Created, Later }
 import server/verbs { Verbs }
 import ./access { KeyHolder }
-import ./fleet { Outcome }
+import ./fleet
+import ./outcome { Outcome }
 import ./plan { Answer }
 import ./policy { Device }
 import ./presence { Presence }

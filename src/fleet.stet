@@ -11,6 +11,8 @@ import server/members_sql
 import server/row
 import server/tables
 import ./access { OwnMachine, Technician }
+import ./machine_name { MachineName }
+import ./outcome { Outcome }
 import ./plan { Answer, Override, Plan }
 import ./policy { Device, Policy }
 import ./presence { Presence }
@@ -25,17 +27,6 @@ PendingOverrides is tables.Shared { name = "pending_override" }
 
 type Boots {}
 Boots is tables.Shared { name = "boot" }
-
-pub type MachineName = Text
-  where is_machine_name(it),
-    "must be 1 to 64 lower-case letters, digits or the characters . _ -, and begin with a letter or a digit"
-
-fn is_machine_name(name: Str) -> Bool {
-  first = name.bytes.first() else return false
-  name.size <= 64
-    and first is 'a'..='z' | '0'..='9'
-    and name.bytes.all(byte => byte is 'a'..='z' | '0'..='9' | '.' | '_' | '-')
-}
 
 pub data Machine is Row { id: Int, name: Text, policy: json.AsText<Policy> }
 
@@ -241,10 +232,6 @@ fn saved_policy(edit tx: Tx, machine: OwnMachine) -> Policy {
   saved = row.required(tx.one<Machine>("select * from {Machines.rows()} where id = {machine.id}"))
   saved.policy.value
 }
-
-pub type Outcome = succeeded | failed
-pub Outcome is Json
-pub Outcome is Row
 
 data Reported { machine_id: Int, id: Int, outcome: Outcome?, detail: Text }
 Reported is Row { keyed_by = ["machine_id", "id"] }

@@ -6,7 +6,8 @@ import server/http { Form, Request, Response }
 import server/repeats
 import server/verbs { Verbs }
 import ./access { Technician }
-import ./fleet { MachineName }
+import ./fleet
+import ./machine_name { MachineName }
 import ./machine_pages
 import ./plan { Outdated }
 import ./policy { Device, Policy }

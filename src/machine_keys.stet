@@ -8,8 +8,9 @@ import server/members
 import server/members_sql
 import server/verbs { Verbs }
 import ./access { Technician, accounts }
-import ./fleet { MachineName }
+import ./fleet
 import ./layout
+import ./machine_name { MachineName }
 
 pub fn add_routes(edit router: http.Router<Text>) {
   router.with(members.slow, group => group.write("POST /machines/:name/key", replace_key))

@@ -6,8 +6,9 @@ import server/http { Response }
 import server/owned { Wanted }
 import server/verbs { Verbs }
 import ./access { Technician }
-import ./fleet { Boot, Machine, MachineName, Pending }
+import ./fleet { Boot, Machine, Pending }
 import ./layout
+import ./machine_name { MachineName }
 import ./policy { Policy }
 import ./policy_text
 

@@ -1,7 +1,9 @@
 // The rules of a round, which sets one override on many machines.
+import json { Json }
 import sql { Row }
 import server/http
-import ./fleet { MachineName, Outcome }
+import ./machine_name { MachineName }
+import ./outcome { Outcome }
 import ./policy { Device }
 import ./selection { Selection }
 
@@ -96,18 +98,9 @@ pub fn StartForm.draft(self, known: [Text]) -> Draft {
 
   items = selection.items(@machines)
   chosen = Selection.of(items, known)
-  (name, device) = (RoundName.of(@name), Device.of(@device))
   var problems = List<Text>()
-  if name is none {
-    problems.push(
-      "The name must be 1 to 64 lower-case letters, digits or the characters . _ -, and begin with a letter or a digit."
-    )
-  }
-
-  if device is none {
-    problems.push("The device must be 1 to 64 lower-case letters, digits or the characters . _ : -")
-  }
-
+  if broken_rule<RoundName>(@name) is some(rule) { problems.push("The name {rule}.") }
+  if broken_rule<Device>(@device) is some(rule) { problems.push("The device {rule}") }
   problems.append(chosen.unmatched.map(matches_nothing))
   if chosen.machines.is_empty() { problems.push("A round needs at least one machine.") }
   if chosen.machines.size > max_machines {
@@ -116,11 +109,19 @@ pub fn StartForm.draft(self, known: [Text]) -> Draft {
     )
   }
 
+  (name, device) = (RoundName.of(@name), Device.of(@device))
   if (name, device) is (some(valid_name), some(valid_device)) and problems.is_empty() {
     return Draft { name: valid_name, device: valid_device, machines: chosen.machines }
   }
 
   fail Refusal { status: 400, problems }
+}
+
+// Returns the message of T's `where` if `typed` fails it. Only a reader gives that, and `of`
+// doesn't.
+fn broken_rule<T: Json + Owned>(typed: Str) -> Text? {
+  _ = json.decode<T>(json.quote(typed)) catch e { return "{e.reason}" }
+  none
 }
 
 fn matches_nothing(item: Str) -> Text {
