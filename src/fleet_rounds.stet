@@ -5,12 +5,6 @@
 // good while its lock is held, and `change_plans` has the last word on what's pending.
 part of fleet
 
-type Rounds {}
-Rounds is tables.Shared { name = "round" }
-
-type RoundOverrides {}
-RoundOverrides is tables.Shared { name = "round_override" }
-
 pub fn machine_names(edit tx: Tx, _: Technician) -> List<Text> {
   tx.all<Text>("select name from {Machines.rows()}")
 }
