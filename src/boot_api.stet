@@ -1,11 +1,12 @@
 // The JSON routes that machines call. None of them names a machine: the key says which it is.
+// Each handler takes its body twice, and `read_json` says why.
 import json { Json }
 import server/db { Tx }
 import server/http { Body, Created, Later }
 import server/verbs { Verbs }
 import ./access { KeyHolder }
+import ./boot_bodies { BootRequest, Report, read_json }
 import ./fleet
-import ./outcome { Outcome }
 import ./plan { Answer }
 import ./policy { Device }
 import ./presence { Presence }
@@ -22,25 +23,6 @@ pub fn add_routes(edit router: http.Router<Text>) {
 }
 
 pub fn has_path(path: Str) -> Bool { path == "/boots" or path.starts_with("/boots/") }
-
-// Reads bytes that aren't UTF-8 as U+FFFD, since a machine may pass on a label or a log just as it
-// found it. Any other body goes to the route's own reader, `typed`, which has its own error codes.
-fn read_json<T: Json + http.Input + Owned>(body: Body, typed: Later<T>) -> T {
-  if body.bytes.utf8() is not none { return typed.read() }
-  json.decode_strict<T>(body.bytes.utf8_lossy()) catch e {
-    fail json.Error { ..e, from_request: true }
-  }
-}
-
-// Any JSON string. Reading it as Text would refuse one that has half of a surrogate pair.
-type Name = json.RawJson where json.unquote(it.text()) is not none, "must be a string"
-type Present = List<Name> where it.size <= 1_000, "can have at most 1,000 devices"
-
-data BootRequest is Json { present: Present }
-
-fn BootRequest.names(self) -> List<Text> {
-  @present.map(name => json.unquote(name.text()) else panic("a Name is a string"))
-}
 
 data BootReply { id: Int, order: List<Device>, override: HandedOut? }
 BootReply is Json { writes_null = true }
@@ -100,20 +82,6 @@ fn resume_boot(caller: KeyHolder, edit tx: Tx, body: Body, typed: Later<BootRequ
   machine = access.own_machine(edit tx, caller)
   boot = fleet.resume_boot(edit tx, machine, Presence.of(request.names()).devices)
   BootReply { id: boot.id, order: boot.boot_order, override: none }
-}
-
-const max_detail_chars = 2_000
-
-type Detail = json.RawJson
-  where it.text() == "null" or json.unquote(it.text()) is not none, "must be a string"
-
-data Report is Json { outcome: Outcome, detail: Detail = json.encode_raw("") }
-
-// Postgres can't store a NUL.
-fn Report.kept_detail(self) -> Text {
-  if @detail.text() == "null" { return "" }
-  whole = json.unquote(@detail.text()) else panic("any other Detail is a string")
-  whole.first_chars(max_detail_chars).replace("\0", "?")
 }
 
 fn report(caller: KeyHolder, edit tx: Tx, id: Int, body: Body, typed: Later<Report>) {

@@ -2,6 +2,7 @@ import json
 import server/scenarios { TestClient, anonymous, kill, start, wait }
 import server/test_db
 import ./lab { boot, enroll, has_pending, order_of, set_override, signed_in, submit, with_server }
+import ./outcome { Outcome }
 
 with scenarios
 
@@ -158,6 +159,18 @@ test "a name that isn't UTF-8 is ignored, but a body that isn't JSON is refused"
     }
 
     expect has_pending(admin, "d-3")
+  })
+}
+
+// refusals.tests has the other way in which `read_json`'s two readers differ.
+test "a byte order mark is only refused in a body that's UTF-8" {
+  with_server(() => {
+    machine = enroll(signed_in("admin"), "rack-1", "disk")
+    body = `{"present": ["disk", "Clé"]}`
+    for (bytes, status) in [(copy body.bytes, 400), (lab.latin_1(body), 201)] {
+      marked = concat(["\u{feff}", bytes])
+      expect machine.call_with_bytes("POST", "/boots", marked).status() == status
+    }
   })
 }
 
