@@ -11,6 +11,7 @@ pub type Plan { machine: MachineRow, pub readonly pending: Override? = none }
   claim every method except [start_boot, cancel_override, tables] {
     if old @pending is not none { @pending == old @pending }
   }
+  // Boots and overrides leave the policy alone.
   claim every method except [set_policy, tables] { @policy() == (old self).policy() }
 
 // `set_by` is a technician's id.
@@ -56,7 +57,6 @@ pub fn Plan.set_policy(edit self, take policy: Policy, shown: Policy?) {
 pub fn Plan.set_override(edit self, take override: Override) {
   claim succeeds == (old @pending is none)
   claim if succeeds { @pending == some(old override) }
-  claim @policy() == (old self).policy()
 
   if @pending is not none {
     fail error.conflict("This machine already has an override pending. Cancel that one first.")
@@ -69,7 +69,6 @@ pub fn Plan.set_override(edit self, take override: Override) {
 pub fn Plan.cancel_override(edit self, id: Int) {
   claim succeeds == (old @pending is some(pending) and pending.id == id)
   claim @pending == if succeeds { none } else { old @pending }
-  claim @policy() == (old self).policy()
 
   if @pending?.id != some(id) {
     fail error.conflict("That override is no longer pending. It was handed out or canceled.")
@@ -83,7 +82,6 @@ pub fn Plan.start_boot(edit self, present: [Device]) -> Answer {
   claim result.override == old @pending and @pending is none
   claim result.is_applied == (old @pending is some(pending) and present.has(pending.device))
   claim result.order == @policy().boot_order((old @pending)?.device, present)
-  claim @policy() == (old self).policy()
 
   override = @pending.take()
   Answer {
