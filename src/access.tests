@@ -2,9 +2,9 @@ import server/access_test { Customer }
 import server/scenarios { anonymous, as_user }
 import server/two_worlds
 import ./lab {
-  boot, enroll, has_pending, hire, order_of, password, set_override, signed_in, submit, with_key,
-  with_server,
+  boot, enroll, hire, order_of, password, set_override, signed_in, submit, with_key, with_server,
 }
+import ./technician_routes
 
 with scenarios
 
@@ -45,32 +45,16 @@ test "no reply tells another machine or a stranger that an override is pending" 
 test "no page or form works for a machine's key, or for someone who isn't signed in" {
   with_server(() => {
     admin = signed_in("admin")
-    machine = enroll(admin, "rack-1", "disk")
-    cancel = set_override(admin, "rack-1", "installer")
-    lab.add_machine(admin, "spare", "disk")
-    lab.start_round(admin, "week-1", "spare")
+    routes = technician_routes.set_up(admin)
     before = admin.get("/").body
-    for path in ["/", "/machines/rack-1", "/rounds", "/rounds/week-1", "/account", "/technicians"] {
-      expect machine.get(path).status() == 401
+    for path in routes.pages {
+      expect routes.machine.get(path).status() == 401
       expect lab.redirects_to(anonymous().get(path), "/login")
     }
 
-    form =
-      "name=rack-2&entries=usb&fallback=usb&device=usb&password={password}&machines=spare&retries=0"
-    for path in [
-      "/machines",
-      "/machines/rack-1/policy",
-      "/machines/rack-1/override",
-      "/machines/rack-1/key",
-      cancel,
-      "/rounds",
-      "/round-preview",
-      "/rounds/week-1/cancel",
-      "/rounds/week-1/retry",
-      "/technicians",
-    ] {
-      for stranger in [machine, anonymous()] {
-        expect stranger.post(path, form, :form).status() == 401
+    for path in routes.forms {
+      for stranger in [routes.machine, anonymous()] {
+        expect stranger.post(path, technician_routes.fields, :form).status() == 401
       }
     }
 

@@ -1,6 +1,7 @@
 import server/scenarios
 import server/test_db
-import ./lab { enroll, set_override, signed_in }
+import ./lab { signed_in }
+import ./technician_routes
 
 with scenarios
 
@@ -37,30 +38,19 @@ fn exit_code() -> u8 {
   0
 }
 
+// An admin's route refuses a key for its role, and the others refuse it for being a key.
+fn refusal_at(path: Str) -> Int {
+  if path.starts_with("/technicians") { 403 } else { 401 }
+}
+
 test "a machine isn't taken for a technician, even if a route's options let it in" {
   test_db.run(exit_code, database.Migrations.steps, settings: lab.settings, () => {
     admin = signed_in("admin")
-    machine = enroll(admin, "rack-1", "disk")
-    lab.add_machine(admin, "rack-2", "disk")
-    cancel = set_override(admin, "rack-2", "usb")
+    routes = technician_routes.set_up(admin)
     before = admin.get("/").body
-    for path in ["/", "/machines/rack-2", "/rounds", "/rounds/week-1", "/account"] {
-      expect machine.get(path).status() == 401
-    }
-
-    form = "name=rack-3&entries=usb&fallback=usb&device=usb&password={lab.password}&machines=rack-1"
-    for path in [
-      "/machines",
-      "/machines/rack-2/policy",
-      "/machines/rack-1/override",
-      "/machines/rack-2/key",
-      cancel,
-      "/rounds",
-      "/round-preview",
-      "/rounds/week-1/cancel",
-      "/rounds/week-1/retry",
-    ] {
-      expect machine.post(path, form, :form).status() == 401
+    for path in routes.pages { expect routes.machine.get(path).status() == refusal_at(path) }
+    for path in routes.forms {
+      expect routes.machine.post(path, technician_routes.fields, :form).status() == refusal_at(path)
     }
 
     expect admin.get("/").body == before
