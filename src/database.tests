@@ -1,6 +1,6 @@
 // What the database refuses, whoever sends it.
+import error
 import sql
-import server/db { Db }
 import server/scenarios
 import server/test_db
 import ./lab { boot, enroll, order_of, set_override, signed_in, with_server }
@@ -8,20 +8,18 @@ import ./main
 
 with scenarios
 
-fn breaks(rule: Str, statement: sql.Statement) -> Bool {
-  with db.Pool = db.new_pool(), Db = test_db.of_scene() {
-    _ = db.execute(statement) catch e { return "{e}".contains(rule) }
-  }
+// Returns none if the database accepts the statement.
+fn rejection(statement: sql.Statement) -> error.Error? {
+  _ = lab.execute(statement) catch e { return e }
+  none
+}
 
-  false
+fn breaks(rule: Str, statement: sql.Statement) -> Bool {
+  rejection(statement) is some(e) and "{e}".contains(rule)
 }
 
 fn is_duplicate(statement: sql.Statement) -> Bool {
-  with db.Pool = db.new_pool(), Db = test_db.of_scene() {
-    _ = db.execute(statement) catch e { return e.cause is :duplicate(_) }
-  }
-
-  false
+  rejection(statement)?.cause is some(:duplicate(_))
 }
 
 test "no statement can alter a pending override, a boot's answer or its first report" {
@@ -51,10 +49,8 @@ test "the database refuses to record one override at a second boot" {
     machine = enroll(admin, "rack-1", "disk")
     _ = set_override(admin, "rack-1", "usb")
     _ = (boot(machine, "disk usb"), boot(machine, "disk usb"))
-    with db.Pool = db.new_pool(), Db = test_db.of_scene() {
-      expect db.execute("update boot set override_id = (select max(override_id) from boot)") fails e
-        and e.cause == :duplicate("handed_out_once")
-    }
+    expect lab.execute("update boot set override_id = (select max(override_id) from boot)") fails e
+      and e.cause == :duplicate("handed_out_once")
   })
 }
 

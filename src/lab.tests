@@ -1,7 +1,9 @@
 // Helpers for the tests that run the real server beside an empty database, on a simulated network
 // and clock.
 import json
-import server/db { Schema }
+import sql
+import tasks
+import server/db { Db, Schema }
 import server/scenarios { Reply, TestClient, anonymous, as_user }
 import server/test_db
 import ./database
@@ -12,6 +14,18 @@ pub const settings: List<Text> = ["ADMIN_NAME=admin", "ADMIN_PASSWORD={password}
 
 pub fn with_server(scene: fn()) {
   test_db.run(main.main, database.Migrations.steps, settings: settings, scene)
+}
+
+// Sends a statement to the server's database, as someone with psql could, and returns its count of
+// rows. It keeps its locks for `held_for` before it commits.
+pub fn execute(statement: sql.Statement, held_for: Duration = 0s) -> Int {
+  with db.Pool = db.new_pool(), Db = test_db.of_scene() {
+    db.transaction_no_retry(tx => {
+      count = tx.execute_and_count(statement)
+      _ = tasks.sleep(held_for)
+      count
+    })
+  }
 }
 
 // Posts a form, as a browser does.
@@ -29,12 +43,13 @@ pub fn try_login(name: Str, typed: Str) -> Reply {
 
 pub fn signed_in(name: Str) -> TestClient { as_user(name).with_login(try_login(name, password)) }
 
+pub fn try_hiring(client: TestClient, name: Str, first_password: Str = password) -> Reply {
+  submit(client, "/technicians", [("name", name), ("password", first_password)])
+}
+
 // Adds a technician, and signs them in.
 pub fn hire(admin: TestClient, name: Str) -> TestClient {
-  expect redirects_to(
-    submit(admin, "/technicians", [("name", name), ("password", password)]),
-    "/technicians",
-  )
+  expect redirects_to(try_hiring(admin, name), "/technicians")
   signed_in(name)
 }
 
@@ -42,10 +57,17 @@ pub fn redirects_to(reply: Reply, path: Str) -> Bool {
   reply.status() == 303 and reply.header("location") == path
 }
 
+pub fn try_adding(
+  technician: TestClient,
+  name: Str,
+  entries: Str = "disk",
+  fallback: Str = "shell",
+) -> Reply {
+  submit(technician, "/machines", [("name", name), ("entries", entries), ("fallback", fallback)])
+}
+
 pub fn add_machine(technician: TestClient, name: Str, entries: Str) {
-  reply =
-    submit(technician, "/machines", [("name", name), ("entries", entries), ("fallback", "shell")])
-  expect redirects_to(reply, "/machines/{name}")
+  expect redirects_to(try_adding(technician, name, entries), "/machines/{name}")
 }
 
 pub fn set_policy(
@@ -188,6 +210,9 @@ fn without_tags(html: Str) -> Text {
   text = html.split('<').map(piece => piece.cut('>').1 else piece).join("")
   text.words().list().join(" ")
 }
+
+// The query of a page's "More" link.
+pub fn next_page(page: Reply) -> Text { "?after={between(page.body, "href='?after=", "'")}" }
 
 pub fn boots_with_override() -> Int {
   test_db.rows("select id from boot where override_id is not null").size

@@ -1,19 +1,10 @@
-import server/scenarios { Reply, TestClient, kill, start, wait }
+import server/scenarios { kill, start, wait }
 import ./lab {
   OpenForm, boot, enroll, first_policy, has_pending, keyed, open_policy, order_of, redirects_to,
-  save, signed_in, submit, try_override, with_server,
+  save, signed_in, submit, try_adding, try_override, with_server,
 }
 
 with scenarios
-
-fn try_adding(
-  admin: TestClient,
-  name: Str,
-  entries: Str = "disk",
-  fallback: Str = "shell",
-) -> Reply {
-  submit(admin, "/machines", [("name", name), ("entries", entries), ("fallback", fallback)])
-}
 
 test "a machine's policy is shown, and can be edited without touching another's" {
   with_server(() => {

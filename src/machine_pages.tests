@@ -1,11 +1,9 @@
-import server/scenarios { Reply }
+import server/scenarios
 import ./lab {
-  between, boot, cells, enroll, linked_rounds, report, set_override, signed_in, with_server,
+  boot, cells, enroll, linked_rounds, next_page, report, set_override, signed_in, with_server,
 }
 
 with scenarios
-
-fn next_page(page: Reply) -> Text { "?after={between(page.body, "href='?after=", "'")}" }
 
 test "a machine's page has its own boots, newest first" {
   with_server(() => {

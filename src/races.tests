@@ -1,7 +1,6 @@
 // Simultaneous requests about one machine or one round.
 import sql
 import tasks
-import server/db { Db }
 import server/scenarios { Reply, TestClient }
 import server/test_db
 import ./lab {
@@ -368,14 +367,7 @@ test "a retry that races a report never reimages a machine that was shown as Suc
 }
 
 // Holds a lock for a second, to keep a gap open that's too short for a head start to find.
-fn hold(lock: sql.Statement) {
-  with db.Pool = db.new_pool(), Db = test_db.of_scene() {
-    db.transaction_no_retry(tx => {
-      _ = tx.execute_and_count(lock)
-      _ = tasks.sleep(1s)
-    })
-  }
-}
+fn hold(lock: sql.Statement) { _ = lab.execute(lock, held_for: 1s) }
 
 test "a report that comes while a retry is held up waits for it" {
   with_server(() => {

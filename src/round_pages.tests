@@ -88,7 +88,7 @@ test "the menu links to the rounds, which are listed newest first with their own
       "0 Failed, 0 Device absent, 0 No report, 1 Waiting, 0 Canceled, 0 Succeeded",
       "0 Failed, 1 Device absent, 0 No report, 0 Waiting, 0 Canceled, 0 Succeeded",
     ]
-    rest = admin.get("/rounds?after={lab.between(page.body, "href='?after=", "'")}")
+    rest = admin.get("/rounds{lab.next_page(page)}")
     expect lab.cells(rest).map(row => copy row[0]) == ["week-1"]
   })
 }

@@ -1,7 +1,8 @@
-import server/scenarios { Reply, TestClient, as_user, start }
+import server/scenarios { TestClient, as_user, start }
 import server/test_db
 import ./lab {
-  boot, enroll, hire, order_of, password, redirects_to, signed_in, submit, try_login, with_server,
+  boot, enroll, hire, order_of, password, redirects_to, signed_in, submit, try_hiring, try_login,
+  with_server,
 }
 
 with scenarios
@@ -17,10 +18,6 @@ fn account_of(name: Str) -> Text {
   rows = test_db.rows("select name, id from st_member")
   found = rows.first_where(row => row[0] == name) else panic("nobody is called {name}")
   "/technicians/{found[1] else panic("an id is never null")}"
-}
-
-fn try_hiring(client: TestClient, name: Str, first_password: Str = password) -> Reply {
-  submit(client, "/technicians", [("name", name), ("password", first_password)])
 }
 
 test "only an admin manages accounts" {
@@ -112,9 +109,7 @@ test "a later admin disables an earlier one, whose keys and overrides go on work
 test "admins from before there were ranks are equals, and earlier than any new one" {
   with_server(() => {
     start(["ADMIN_NAME=other"])
-    with db.Pool = db.new_pool(), db.Db = test_db.of_scene() {
-      expect db.execute("update st_member set role = 1") == 2
-    }
+    expect lab.execute("update st_member set role = 1") == 2
 
     for (by, on) in [("admin", "other"), ("other", "admin")] {
       refused = submit(signed_in(by), "{account_of(on)}/disable")
