@@ -1,10 +1,9 @@
 #!/usr/bin/env python3
 """Powers on a whole lab against two copies of the built server, then sends the largest inputs."""
 import json
-import time
 from concurrent.futures import ThreadPoolExecutor
 
-from lab import PORTS, boot, call, enroll, report, resume, serving, sign_in, submit
+from lab import PORTS, boot, call, enroll, report, resume, serving, sign_in, submit, timed
 
 MACHINES = 300
 REQUESTS_EACH = 4
@@ -24,10 +23,8 @@ def power_on_the_lab(session):
         report(machine, answer["id"], "no kernel")
         return answer["order"]
 
-    began = time.monotonic()
-    with ThreadPoolExecutor(200) as pool:
+    with timed(f"{MACHINES * REQUESTS_EACH} boots and their reports"), ThreadPoolExecutor(200) as pool:
         orders = list(pool.map(boot_and_fail, range(MACHINES * REQUESTS_EACH)))
-    print(f"{len(orders)} boots and their reports took {time.monotonic() - began:.1f} s")
 
     expected = [["disk", "network"]] * (REQUESTS_EACH - 1) + [["installer", "disk", "network"]]
     for at in range(0, len(orders), REQUESTS_EACH):
@@ -44,10 +41,8 @@ def restart_the_loaders(machines):
         report(machine, answer["id"], "no kernel")
         assert resume(machine, ["disk", "network"], PORTS[1], 409)["error"] == "cannot_resume"
 
-    began = time.monotonic()
-    with ThreadPoolExecutor(200) as pool:
+    with timed(f"{len(machines)} boots with their resumes and reports"), ThreadPoolExecutor(200) as pool:
         list(pool.map(boot_and_resume, machines))
-    print(f"{len(machines)} boots with their resumes and reports took {time.monotonic() - began:.1f} s")
 
 
 def repeat_a_key(session):
@@ -75,21 +70,18 @@ def send_the_largest(session):
         assert resume(machine, devices[::-1]) == answer
         report(machine, answer["id"], "\U0001F4A5" * 2000)
 
-    began = time.monotonic()
-    assert call("GET", f"/machines/{name}", headers=session).text.count("\U0001F4A5") == 40_000
-    assert call("GET", "/", headers=session).text.count('<a href="/machines/') == 100
-    print(f"the largest pages took {time.monotonic() - began:.2f} s")
+    with timed("the largest pages"):
+        assert call("GET", f"/machines/{name}", headers=session).text.count("\U0001F4A5") == 40_000
+        assert call("GET", "/", headers=session).text.count('<a href="/machines/') == 100
 
 
 def send_the_longest_names(session):
     machine = enroll(session, "odd", "disk")
     for name in ["X" * 4190, "\U0001F4A5" * 349, "\0" * 698]:  # Each nearly fills 4 MiB.
-        began = time.monotonic()
-        assert boot(machine, [name] * 999 + ["disk"])["order"] == ["disk"]
-        print(f"a boot with the longest names took {time.monotonic() - began:.2f} s")
-        began = time.monotonic()
-        assert resume(machine, [name] * 999 + ["disk"])["order"] == ["disk"]
-        print(f"resuming it took {time.monotonic() - began:.2f} s")
+        with timed("a boot with the longest names"):
+            assert boot(machine, [name] * 999 + ["disk"])["order"] == ["disk"]
+        with timed("resuming it"):
+            assert resume(machine, [name] * 999 + ["disk"])["order"] == ["disk"]
     assert call("GET", "/machines/odd", headers=session).text.count(" and 989 more") == 3
 
 
@@ -101,17 +93,16 @@ def filled(before, piece, after):
 def send_the_longest_strings(session):
     machine = enroll(session, "noisy", "disk")
     for piece, kept in [(b"~", "~"), (b"\xe9", "\ufffd"), (rb"\ud800", "\ufffd"), (rb"\u0000", "?")]:
-        began = time.monotonic()
-        present = filled(b'{"present":["disk","', piece, b'"]}')
-        answer = call("POST", "/boots", present, machine, expect=201).text
-        assert json.loads(answer)["order"] == ["disk"]
-        assert call("POST", "/boots/resume", present, machine).text == answer
+        with timed(f"a boot, a resume and a report full of {piece}"):
+            present = filled(b'{"present":["disk","', piece, b'"]}')
+            answer = call("POST", "/boots", present, machine, expect=201).text
+            assert json.loads(answer)["order"] == ["disk"]
+            assert call("POST", "/boots/resume", present, machine).text == answer
 
-        path = f"/boots/{json.loads(answer)['id']}/report"
-        log = filled(b'{"outcome":"failed","detail":"', piece, b'"}')
-        call("PUT", path, log + b" ", machine, expect=413)
-        call("PUT", path, log, machine, expect=204)
-        print(f"a boot, a resume and a report full of {piece} took {time.monotonic() - began:.2f} s")
+            path = f"/boots/{json.loads(answer)['id']}/report"
+            log = filled(b'{"outcome":"failed","detail":"', piece, b'"}')
+            call("PUT", path, log + b" ", machine, expect=413)
+            call("PUT", path, log, machine, expect=204)
         newest = call("GET", "/machines/noisy", headers=session).text.split("<tr>")[2]
         assert f"<small>{kept * 2000}</small>" in newest
 

@@ -14,7 +14,7 @@ from lab import boot, call, enroll, report, resume, serving, sign_in, submit
 MACHINES = 100
 BOOTS = 20_000
 ROUNDS = 1_000
-MOST_READ = 2 * MACHINES  # The first page shows a boot for each machine, and no page shows more.
+FEW = 3  # With rounds, a request may read this many rows of a table for each machine or boot that it covers.
 
 
 def sql(statement):
@@ -33,6 +33,21 @@ def rows_read(table):
         """))
 
 
+def overreads(history, tables, requests):
+    """Returns a line for each request that read too much. Each is (name, most rows of a table, function)."""
+    too_many = []
+    for what, most, send in requests:
+        before = {table: rows_read(table) for table in tables}
+        with serving():
+            send()
+        read = {table: rows_read(table) - before[table] for table in tables}
+        assert sum(read.values()) > 0, f"nothing was counted for {what}, with {history}"
+        for table, count in read.items():
+            if count > most:
+                too_many.append(f"{what} read {count} rows of {table}, with {history}")
+    return too_many
+
+
 def draw_history(rng, busy):
     """Returns runs of boots, oldest first, as (machine id, count). Only `busy` machines have any."""
     ids = [1, *rng.sample(range(2, MACHINES + 1), busy - 1)]
@@ -49,19 +64,26 @@ def replace_history(runs):
     sql(f"truncate boot; {inserts} analyze boot")
 
 
-def requests(session, machine):
-    """Each way to reach the boots. Machine 1 has the oldest ones, and is called rack-1."""
+def check_boots(session, machine):
+    """Tries each way to reach the boots. Machine 1 has the oldest ones, and is called rack-1."""
     def page_through(name):
         more = re.search(r"href='(\?after=.+?)'", call("GET", f"/machines/{name}", headers=session).text)
         if more:
             call("GET", f"/machines/{name}{more[1]}", headers=session)
 
-    return {
-        "the first page": lambda: call("GET", "/", headers=session),
-        "two machines' pages": lambda: (page_through("rack-1"), page_through("rack-2")),
-        "a resume": lambda: resume(machine, ["disk"]),
-        "a boot and its report": lambda: report(machine, boot(machine, ["disk"])["id"], ""),
-    }
+    most = 2 * MACHINES  # The first page shows a boot for each machine, and no page shows more.
+
+    # With one busy machine, that has been rebooting in a soak test and the others are new.
+    rng, too_many = random.Random(1), []
+    for busy in [1, 2, 3, 10, MACHINES]:
+        replace_history(draw_history(rng, busy))
+        too_many += overreads(f"{BOOTS} boots by {busy} machines", ["boot"], [
+            ("the first page", most, lambda: call("GET", "/", headers=session)),
+            ("two machines' pages", most, lambda: (page_through("rack-1"), page_through("rack-2"))),
+            ("a resume", most, lambda: resume(machine, ["disk"])),
+            ("a boot and its report", most, lambda: report(machine, boot(machine, ["disk"])["id"], "")),
+        ])
+    return too_many
 
 
 def add_rounds():
@@ -79,31 +101,17 @@ def add_rounds():
         """)
 
 
-def overreads(history, tables, sends):
-    """Returns a line for each request that read too much. Each may read a few rows for each machine that it shows."""
-    too_many = []
-    for what, shown, send in sends:
-        before = {table: rows_read(table) for table in tables}
-        with serving():
-            send()
-        for table, count in before.items():
-            read = rows_read(table) - count
-            if read > 3 * shown:
-                too_many.append(f"{what} read {read} rows of {table}, with {history}")
-    return too_many
-
-
 def check_rounds(session):
     add_rounds()
     newest = f"/rounds/week-{ROUNDS}"
     return overreads(f"{ROUNDS} rounds", ["boot", "round", "round_override"], [
-        ("the first page", MACHINES, lambda: call("GET", "/", headers=session)),
-        ("a machine's page", 20, lambda: call("GET", "/machines/rack-1", headers=session)),
-        ("the list of rounds", 20 * MACHINES, lambda: call("GET", "/rounds", headers=session)),
-        ("a round's page", MACHINES, lambda: call("GET", newest, headers=session)),
-        ("a retry", MACHINES, lambda: submit(session, f"{newest}/retry", machines="rack-1", retries=0)),
-        ("a cancel", MACHINES, lambda: submit(session, f"{newest}/cancel")),
-        ("a start", MACHINES, lambda: submit(session, "/rounds", name="new", device="usb", machines="rack-*")),
+        ("the first page", FEW * MACHINES, lambda: call("GET", "/", headers=session)),
+        ("a machine's page", FEW * 20, lambda: call("GET", "/machines/rack-1", headers=session)),
+        ("the list of rounds", FEW * 20 * MACHINES, lambda: call("GET", "/rounds", headers=session)),
+        ("a round's page", FEW * MACHINES, lambda: call("GET", newest, headers=session)),
+        ("a retry", FEW * MACHINES, lambda: submit(session, f"{newest}/retry", machines="rack-1", retries=0)),
+        ("a cancel", FEW * MACHINES, lambda: submit(session, f"{newest}/cancel")),
+        ("a start", FEW * MACHINES, lambda: submit(session, "/rounds", name="new", device="usb", machines="rack-*")),
     ])
 
 
@@ -138,8 +146,8 @@ def check_already_done(session):
         bury_reimages(device, is_applied)
         path = f"/rounds/week-{week}"
         too_many += overreads(f"many {later} after a reimage", ["boot"], [
-            ("a round's page", MACHINES, lambda: show(path)),
-            ("a retry", MACHINES, lambda: submit(session, f"{path}/retry", machines=others, retries=0)),
+            ("a round's page", FEW * MACHINES, lambda: show(path)),
+            ("a retry", FEW * MACHINES, lambda: submit(session, f"{path}/retry", machines=others, retries=0)),
         ])
     return too_many
 
@@ -151,20 +159,7 @@ def main():
         for n in range(2, MACHINES + 1):
             submit(session, "/machines", name=f"rack-{n}", entries="disk", fallback="shell")
 
-    # With one busy machine, that has been rebooting in a soak test and the others are new.
-    rng = random.Random(1)
-    too_many = []
-    for busy in [1, 2, 3, 10, MACHINES]:
-        replace_history(draw_history(rng, busy))
-        for what, send in requests(session, machine).items():
-            before = rows_read("boot")
-            with serving():
-                send()
-            read = rows_read("boot") - before
-            assert read > 0, f"nothing was counted for {what}"
-            if read > MOST_READ:
-                too_many.append(f"{what} read {read} rows, with {BOOTS} boots by {busy} machines")
-    too_many += check_rounds(session) + check_already_done(session)
+    too_many = check_boots(session, machine) + check_rounds(session) + check_already_done(session)
     assert not too_many, "\n".join(too_many)
 
 

@@ -57,6 +57,13 @@ def report(machine, boot_id, detail):
     call("PUT", f"/boots/{boot_id}/report", body, machine, expect=204)
 
 
+@contextmanager
+def timed(what):
+    began = time.monotonic()
+    yield
+    print(f"{what} took {time.monotonic() - began:.2f} s")
+
+
 def wait_until_ready(server, port):
     for _ in range(600):
         assert server.poll() is None, "the server exited"

@@ -7,7 +7,7 @@ import time
 from concurrent.futures import ThreadPoolExecutor
 from contextlib import contextmanager
 
-from lab import PORTS, boot, call, enroll, report, resume, serving, sign_in, submit
+from lab import PORTS, boot, call, enroll, report, resume, serving, sign_in, submit, timed
 
 NAMES = [f"big-{n}".ljust(64, "_") for n in range(1000)]
 BOOTING_AT_ONCE = 50
@@ -18,13 +18,6 @@ def states(session, round_name):
     return dict(re.findall(r'href="/machines/(.+?)">.*?<span class="\w+">(.+?)</span>', page, re.S))
 
 
-def timed(what, send):
-    began = time.monotonic()
-    result = send()
-    print(f"{what} took {time.monotonic() - began:.2f} s")
-    return result
-
-
 def cancel_during_one_boot_each(session, machines):
     submit(session, "/machines", name="a-5", entries="disk", fallback="shell")
     submit(session, "/rounds", 400, name="big", device="installer", machines="big-* a-5")
@@ -32,7 +25,8 @@ def cancel_during_one_boot_each(session, machines):
     with ThreadPoolExecutor(BOOTING_AT_ONCE) as pool:
         boots = [pool.submit(boot, machine, ["disk", "installer"], PORTS[n % 2]) for n, machine in enumerate(machines)]
         boots[100].result()
-        timed("a cancel", lambda: submit(session, "/rounds/big/cancel"))
+        with timed("a cancel"):
+            submit(session, "/rounds/big/cancel")
 
     expected = ["No report" if "installer" in each.result()["order"] else "Canceled" for each in boots]
     assert states(session, "big") == dict(zip(NAMES, expected))
@@ -97,25 +91,30 @@ def run_while_rebooting(session, machines):
     ]:
         with rebooting(machines) as taken:
             time.sleep(0.5)
-            timed(what, lambda: submit(session, path, machines=listed, **fields))
+            with timed(what):
+                submit(session, path, machines=listed, **fields)
             submit(session, path, 409, machines=listed, **fields)
-            timed("a cancel", lambda: submit(session, "/rounds/busy/cancel"))
+            with timed("a cancel"):
+                submit(session, "/rounds/busy/cancel")
         assert len(taken) == len(set(taken))
         assert states(session, "busy") == {name: "Failed" if name in taken else "Canceled" for name in NAMES}
 
 
 def show_the_largest(session, machines):
     form = {"name": "a" * 64, "device": "installer", "machines": "big-* " + " ".join(NAMES)}
-    assert "1,000 machines" in timed("a preview", lambda: submit(session, "/round-preview", 200, **form)).text
+    with timed("a preview"):
+        assert "1,000 machines" in submit(session, "/round-preview", 200, **form).text
     submit(session, "/rounds", **form)
     detail = '"' * 1000 + "\U0001F4A5" * 1000
     with ThreadPoolExecutor(8) as pool:
         list(pool.map(lambda machine: report(machine, boot(machine, ["installer"])["id"], detail), machines))
 
-    page = timed("the largest page", lambda: call("GET", f"/rounds/{form['name']}", headers=session))
+    with timed("the largest page"):
+        page = call("GET", f"/rounds/{form['name']}", headers=session)
     assert page.text.count("\U0001F4A5") == 1_000_000
     form["machines"] = " ".join(f"{n:x}z*" for n in range(15_000))
-    refusal = timed("the longest refusal", lambda: submit(session, "/rounds", 400, **form))
+    with timed("the longest refusal"):
+        refusal = submit(session, "/rounds", 400, **form)
     assert refusal.text.count("No machine matches") == 15_000
 
 
