@@ -1,5 +1,5 @@
-// Machines that were mended after their round started. races.tests has those that are mended during
-// a retry.
+// Machines that were mended after their round started. round_races.tests has those that are mended
+// during a retry.
 import server/scenarios
 import ./lab {
   all_pending, boot, enroll, refusal, report, retry, retry_form, round_counts, round_rows,

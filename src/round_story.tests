@@ -1,5 +1,5 @@
-// One round from its start to its last retry, on one server. races.tests has two that start at
-// once, and test/rounds.py has one of 1,000 machines.
+// One round from its start to its last retry, on one server. round_races.tests has two that start
+// at once, and test/rounds.py has one of 1,000 machines.
 import server/scenarios { kill, start }
 import ./lab {
   all_pending, boot, order_of, refusal, retry, round_counts, submit, try_round, with_server,
