@@ -10,6 +10,13 @@ import ./racing { after, race }
 
 with scenarios
 
+// What can stop a boot from being resumed, with a word from the refusal that follows.
+table Rival   | reason: Str {
+  report      | "report"
+  policy_edit | "policy"
+  round_start | "pending"
+}
+
 // ## Overrides
 
 test "of several requests at once, exactly one gets the override" {
@@ -152,7 +159,7 @@ test "a boot that races the replacing of its key takes the override only if it's
 }
 
 // Someone with a stolen key could open a request, and hold back its body until an override is set.
-test "a request that signed in before its key was replaced can't boot or report afterward" {
+test "a request that signed in before its key was replaced can't boot, resume or report" {
   // The transaction refuses the first. After a longer wait, the server library refuses it sooner.
   (held_for, code) = each((1s, "key_ended"), (10s, "bad_key"))
   with_server(() => {
@@ -160,34 +167,22 @@ test "a request that signed in before its key was replaced can't boot or report 
     machine = enroll(admin, "rack-1", "disk")
     id = boot(machine, "disk").int_at("id")
     slow = machine.with_slow_body(held_for)
-    (booted, reported, key) = tasks.all(
+    (booted, resumed, reported, key) = tasks.all(
       () => boot(slow, "disk usb"),
+      () => lab.resume(slow, "disk"),
       () => lab.report(slow, id, "failed"),
-      () => {
-        _ = tasks.sleep(100ms)
+      () => after(100ms, () => {
         key = lab.new_key(admin, "rack-1")
         _ = set_override(admin, "rack-1", "usb")
         key
-      },
+      }),
     )
-    expect booted.status() == 401 and booted.text_at("error") == code
-    expect reported.status() == 401 and reported.text_at("error") == code
+    for reply in [booted, resumed, reported] {
+      expect reply.status() == 401 and reply.text_at("error") == code
+    }
+
     expect order_of(boot(lab.with_key(key), "disk usb")) == "usb disk"
     expect lab.report(lab.with_key(key), id, "succeeded").status() == 204
-  })
-}
-
-test "a resume that signed in before its key was replaced is refused as a boot is" {
-  (held_for, code) = each((1s, "key_ended"), (10s, "bad_key"))
-  with_server(() => {
-    admin = signed_in("admin")
-    machine = enroll(admin, "rack-1", "disk")
-    _ = boot(machine, "disk")
-    (resumed, _) = tasks.all(
-      () => lab.resume(machine.with_slow_body(held_for), "disk"),
-      () => after(100ms, () => lab.new_key(admin, "rack-1")),
-    )
-    expect resumed.status() == 401 and resumed.text_at("error") == code
   })
 }
 
@@ -231,22 +226,20 @@ test "resumes that race a boot get neither its override nor the order before it"
 
 test "a resume that races a report, a policy edit or a round ends as if one came first" {
   set_time_limit(120s)
-  rival = each("report", "policy", "pending")
+  rival = each(Rival.all)
   with_server(() => {
     admin = signed_in("admin")
     machine = enroll(admin, "rack-1", "disk\nusb")
     id = boot(machine, "disk usb").int_at("id")
     (resumed, _) = race(
       () => lab.resume(machine, "disk usb"),
-      () => if rival == "report" {
-        expect lab.report(machine, id, "failed").status() == 204
-      } else if rival == "policy" {
-        expect lab.set_policy(admin, "rack-1", "usb\ndisk").status() == 303
-      } else {
-        lab.start_round(admin, "week-2", "rack-1")
+      () => match rival {
+        :report => expect lab.report(machine, id, "failed").status() == 204
+        :policy_edit => expect lab.set_policy(admin, "rack-1", "usb\ndisk").status() == 303
+        :round_start => lab.start_round(admin, "week-2", "rack-1")
       },
     )
-    expect lab.resumes(resumed, id, "disk usb") or lab.cannot_resume(resumed, rival)
-    expect lab.cannot_resume(lab.resume(machine, "disk usb"), rival)
+    expect lab.resumes(resumed, id, "disk usb") or lab.cannot_resume(resumed, rival.reason)
+    expect lab.cannot_resume(lab.resume(machine, "disk usb"), rival.reason)
   })
 }
